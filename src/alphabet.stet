@@ -1,0 +1,103 @@
+// The characters that codes are written in. Each stands for its position in the alphabet, counting
+// from 0, and the rest of the program works only with those values.
+import unicode
+
+pub type Alphabet { symbols: List<Char>, ignores_case: Bool }
+
+pub type AlphabetError = too_few | repeated(Char) | unusable(Char) | bad_range(Text)
+
+pub AlphabetError is Shown {
+  fn text(self) -> Text {
+    match self {
+      :too_few => "an alphabet needs at least two characters"
+      :repeated(symbol) => "the alphabet has {quote(symbol)} twice"
+      :unusable(symbol) => "{quote(symbol)} can't be in an alphabet"
+      :bad_range(range) => "the range {range} runs backward"
+    }
+  }
+}
+
+// A character that a code can't contain.
+pub data Foreign { symbol: Char }
+
+pub Foreign is Shown {
+  fn text(self) -> Text { "{quote(@symbol)} isn't in the alphabet" }
+}
+
+// Reads a list of characters, in which a range such as A-Z stands for all of its members.
+pub fn Alphabet.parse(text: Str) -> Alphabet {
+  symbols = expand_ranges(text.char_list())
+  if symbols.size < 2 { fail AlphabetError.too_few }
+
+  var seen = Set<Char>()
+  for symbol in symbols {
+    if is_reserved(symbol) or not is_visible(symbol) { fail AlphabetError.unusable(symbol) }
+    if seen.has(symbol) { fail AlphabetError.repeated(symbol) }
+    seen.add(symbol)
+  }
+
+  // Where case tells characters apart, to ignore it would be to guess.
+  has_both_cases = symbols.any(unicode.is_upper) and symbols.any(unicode.is_lower)
+  Alphabet { symbols, ignores_case: not has_both_cases }
+}
+
+fn expand_ranges(written: [Char]) -> List<Char> {
+  var symbols = List<Char>(), rest = written
+  while rest is [low, ..] {
+    if rest is [_, '-', high, ..] {
+      if high < low { fail AlphabetError.bad_range("{low}-{high}") }
+      for point in u32(low)..=u32(high) {
+        if Char.of(point) is some(symbol) { symbols.push(symbol) }
+      }
+
+      rest = rest[3..]
+    } else {
+      symbols.push(low)
+      rest = rest[1..]
+    }
+  }
+
+  symbols
+}
+
+pub fn Alphabet.size(self) -> Size { @symbols.size }
+
+pub fn Alphabet.value_of(self, symbol: Char) -> Int {
+  if @symbols.find(symbol) is some(value) { return value }
+  if not @ignores_case { fail Foreign { symbol } }
+
+  folded = unicode.fold_char(symbol)
+  @symbols.find_where(known => unicode.fold_char(known) == folded) else fail Foreign { symbol }
+}
+
+// Returns the values of a code as someone typed it.
+pub fn Alphabet.read(self, typed: Str) -> List<Int> {
+  var values = List<Int>()
+  for symbol in typed.chars {
+    if not is_separator(symbol) { values.push(@value_of(symbol)) }
+  }
+
+  values
+}
+
+pub fn Alphabet.spell(self, values: [Int]) -> Text {
+  var text = ""
+  for value in values { text.push_char(@symbols[value]) }
+  text
+}
+
+// People break a code into groups with these, and they mean nothing.
+pub fn is_separator(symbol: Char) -> Bool { symbol == '-' or symbol.is_space() }
+
+// These mark smudges, or separate the items of a list.
+fn is_reserved(symbol: Char) -> Bool { is_separator(symbol) or symbol is '?' | '[' | ']' | ',' }
+
+fn is_visible(symbol: Char) -> Bool {
+  unicode.is_printable(symbol)
+    and unicode.char_width(symbol) > 0
+    and not unicode.is_default_ignorable(symbol)
+}
+
+fn quote(symbol: Char) -> Text {
+  if is_visible(symbol) { "'{symbol}'" } else { "U+{Int(symbol).hex(4).upper_ascii()}" }
+}

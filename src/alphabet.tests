@@ -1,0 +1,37 @@
+test "a character stands for its position, and ranges are expanded" {
+  alphabet = Alphabet.parse("0-9XA-C")
+  expect alphabet.size() == 14
+  expect alphabet.read("09XAC") == [0, 9, 10, 11, 13]
+  expect alphabet.spell([0, 9, 10, 11, 13]) == "09XAC"
+}
+
+test "an alphabet that could be misread is refused" {
+  expect Alphabet.parse(each("", "A", "A-A")) fails :too_few
+  expect Alphabet.parse("0-95") fails :repeated('5')
+  expect Alphabet.parse("9-0") fails :bad_range("9-0")
+  expect Alphabet.parse(
+    each("AB?", "AB-", "A B", "AB[", "AB]", "A,B", "AB\u{301}", "AB\t")
+  ) fails :unusable(_)
+}
+
+test "spaces and hyphens in a code are ignored" {
+  expect Alphabet.parse("0-9").read(" 12-3 4\t") == [1, 2, 3, 4]
+}
+
+test "case is ignored unless the alphabet has both" {
+  expect Alphabet.parse("A-Z").read("aZ") == [0, 25]
+  expect Alphabet.parse("а-я").read("Бв") == [1, 2]
+  expect Alphabet.parse("ABa").read("aA") == [2, 0]
+  expect Alphabet.parse("ABa").read("b") fails Foreign { symbol: 'b' }
+}
+
+test "a foreign character is named, by its number if it's invisible" {
+  expect "{Foreign { symbol: 'O' }}" == "'O' isn't in the alphabet"
+  expect "{Foreign { symbol: '\u{200b}' }}" == "U+200B isn't in the alphabet"
+}
+
+test "what's spelled reads back" (bytes: List<u8>) {
+  alphabet = Alphabet.parse("0-9A-Za-zÄÖ")
+  values = bytes.map(byte => Int(byte) % alphabet.size())
+  expect alphabet.read(alphabet.spell(values)) == values
+}
