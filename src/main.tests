@@ -1,0 +1,73 @@
+// These tests run the real main on a simulated machine.
+import server/scenarios { CommandResult, run_command, write_file }
+
+// The checks on books, on groceries and on Norwegian identity numbers.
+const isbn = `{"alphabet": "0-9", "checks": [{"modulus": 11, "weights": [10,9,8,7,6,5,4,3,2,1]}]}`
+const ean = `{"alphabet": "0-9", "checks": [{"modulus": 10, "weights": [3,1,3,1,3,1,3,1]}]}`
+const norway = `
+  {"alphabet": "0-9", "checks": [
+    {"modulus": 11, "weights": [3,7,6,1,8,9,4,5,2,1,0]},
+    {"modulus": 11, "weights": [5,4,3,2,7,6,5,4,3,2,1]}]}
+  `
+
+fn with_tool(scene: fn()) {
+  files = [("isbn", isbn), ("ean", ean), ("norway", norway)]
+  scenarios.run(main, autostart: false, files: files.map(x => (x.0, x.1.bytes)), scene)
+}
+
+fn yes(stdout: Str) -> CommandResult { CommandResult { stdout } }
+
+fn no(stdout: Str) -> CommandResult { CommandResult { exit_code: 1, stdout } }
+
+fn refused(message: Str) -> CommandResult {
+  CommandResult { exit_code: 2, stderr: "prizecode: {message}\n" }
+}
+
+test "check knows real codes" with scenarios {
+  with_tool(() => {
+    expect run_command("check isbn 0-306-40615-2") == yes("0-306-40615-2: valid\n")
+    expect run_command("check ean 73513537") == yes("73513537: valid\n")
+    expect run_command("check norway 15076500565") == yes("15076500565: valid\n")
+
+    // This one passes the first check, and fails only the second.
+    expect run_command("check norway 15076500566")
+      == no("15076500566: invalid, it fails the check\n")
+  })
+}
+
+test "check gives a reason for each line that's invalid" with scenarios {
+  input = "0306406125\r\n\n030640615\n03064O6152\n\u{1b}[2J\n0306406152"
+  with_tool(() => {
+    expect run_command("check isbn", input: input) == no("""
+      0306406125: invalid, it fails the check
+      030640615: invalid, it has 9 characters instead of 10
+      03064O6152: invalid, 'O' isn't in the alphabet
+      \u{fffd}[2J: invalid, U+001B isn't in the alphabet
+      0306406152: valid
+
+      """)
+  })
+}
+
+fn expect_bad_scheme(text: Str, message: Str) {
+  write_file("bad", text)
+  expect run_command("check bad 00") == refused("bad: {message}")
+}
+
+test "a scheme that's missing or malformed is refused" with scenarios {
+  with_tool(() => {
+    expect run_command("check absent 00") == refused("absent: no such file or folder")
+    expect_bad_scheme(isbn.replace("0-9", "0-90"), "the alphabet has '0' twice")
+    expect_bad_scheme(`{"alphabet": "01", "checks": []}`, "a scheme has one or two checks")
+    expect_bad_scheme(norway.replace(",0]", "]"), "the checks have different numbers of weights")
+    expect_bad_scheme(
+      ean.replace("3,1,3,1,3,1,3,", ""),
+      "a code needs at least one character besides its check characters",
+    )
+    expect_bad_scheme(
+      ean.replace("[3", "[{"1,".repeat(993)}3"),
+      "a code has at most 1000 characters",
+    )
+    expect_bad_scheme(isbn.replace("11", "1"), `"checks[0].modulus": must be 2 to 1000000000`)
+  })
+}

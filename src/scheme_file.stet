@@ -1,0 +1,34 @@
+// A scheme as it's saved: JSON that people can edit, and that other programs can check codes by.
+import json { Json }
+import ./alphabet { Alphabet }
+import ./scheme { Check, Modulus, Scheme, Weight, max_length }
+
+data SavedScheme { alphabet: Text, checks: List<SavedCheck> }
+data SavedCheck { modulus: Modulus, weights: List<Weight> }
+
+SavedScheme is Json { is_saved = true }
+
+pub table ShapeError | message: Str {
+  check_count        | "a scheme has one or two checks"
+  uneven_weights     | "the checks have different numbers of weights"
+  too_short          | "a code needs at least one character besides its check characters"
+  too_long           | "a code has at most {max_length} characters"
+}
+
+pub ShapeError is Shown {
+  fn text(self) -> Text { @message }
+}
+
+pub fn decode(bytes: [u8]) -> Scheme {
+  saved = json.decode_strict<SavedScheme>(bytes)
+  alphabet = Alphabet.parse(saved.alphabet)
+  checks = saved.checks.map(check => Check { modulus: check.modulus, weights: check.weights })
+  if not (1 <= checks.size <= 2) { fail ShapeError.check_count }
+
+  length = checks[0].weights.size
+  if checks.any(check => check.weights.size != length) { fail ShapeError.uneven_weights }
+  if length <= checks.size { fail ShapeError.too_short }
+  if length > max_length { fail ShapeError.too_long }
+
+  Scheme { alphabet, length, checks }
+}
