@@ -2,15 +2,23 @@
 import cli
 import io
 import system
+import ./codes
 import ./scheme { Scheme }
 import ./scheme_file
 
 // Designs check characters for printed codes, and works out which typing mistakes they catch.
 type Command =
-  // say whether each code, or each line of input, is valid
-  | check(scheme: cli.File, codes: List<Text>)
+  | check(scheme: cli.File, codes: List<Text>)     // test each code, or each line of input
+  | repair(scheme: cli.File, code: Text, Listing)  // solve for smudges, written as ? or as [8B]
+
+data Listing {
+  limit: Limit = 20,  // list at most this many readings
+}
+
+type Limit = Size where it >= 1
 
 Command is cli.Cli
+Listing is cli.Cli
 
 // Each command answers a question, and the exit code gives the answer.
 table Answer | exit_code: u8 {
@@ -33,13 +41,14 @@ fn main() -> u8 {
 
 fn run(command: Command) -> Answer {
   match command {
-    :check(file, codes) => check_codes(load(file), codes)
+    :check(file, typed) => check_codes(load(file), typed)
+    :repair(file, typed, listing) => repair_code(load(file), typed, listing.limit)
   }
 }
 
-fn check_codes(scheme: Scheme, codes: [Text]) -> Answer {
+fn check_codes(scheme: Scheme, operands: [Text]) -> Answer {
   var answer = Answer.yes
-  for_each_input(codes, typed => {
+  for_each_input(operands, typed => {
     if objection(scheme, typed) is some(reason) {
       Console.print("{printable(typed)}: invalid, {reason}")
       answer = :no
@@ -58,6 +67,38 @@ fn objection(scheme: Scheme, typed: Str) -> Text? {
   if not scheme.accepts(code) { return "it fails the check" }
 
   none
+}
+
+fn repair_code(scheme: Scheme, typed: Str, limit: Limit) -> Answer {
+  pattern = codes.parse_pattern(scheme.alphabet, typed) catch e {
+    fail Refusal { message: "{printable(typed)}: {e}" }
+  }
+
+  if pattern.size != scheme.length {
+    fail Refusal { message: "{printable(typed)}: {wrong_length(pattern.size, scheme.length)}" }
+  }
+
+  match codes.repair(scheme, pattern, limit) {
+    :repaired(code) => {
+      Console.print(scheme.alphabet.spell(code))
+      return :yes
+    }
+    :no_reading => Console.print("Not repaired: no reading fits, so a character was misread.")
+    :ambiguous(readings) => {
+      Console.print("Not repaired: {readings.size} readings fit.")
+      print_readings(scheme, readings)
+    }
+    :too_many(readings) => {
+      Console.print("Not repaired: more readings fit than these. Raise --limit to see them.")
+      print_readings(scheme, readings)
+    }
+  }
+
+  :no
+}
+
+fn print_readings(scheme: Scheme, readings: [List<Int>]) {
+  for code in readings { Console.print("  {scheme.alphabet.spell(code)}") }
 }
 
 fn wrong_length(actual: Int, expected: Int) -> Text {

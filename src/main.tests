@@ -71,3 +71,30 @@ test "a scheme that's missing or malformed is refused" with scenarios {
     expect_bad_scheme(isbn.replace("11", "1"), `"checks[0].modulus": must be 2 to 1000000000`)
   })
 }
+
+test "repair answers only when one reading fits" with scenarios {
+  with_tool(() => {
+    expect run_command("repair isbn 0-306-4?615-2") == yes("0306406152\n")
+    expect run_command("repair isbn 0306406152") == yes("0306406152\n")
+    expect run_command("repair isbn 0[38]0640[65]152") == yes("0306406152\n")
+    expect run_command("repair norway 15?765?0565") == yes("15076500565\n")
+    expect run_command("repair ean 7[38]5[16]3537")
+      == no("Not repaired: 2 readings fit.\n  73513537\n  78563537\n")
+    expect run_command("repair ean 7[38]5[16]3537 --limit 1")
+      == no("Not repaired: more readings fit than these. Raise --limit to see them.\n  73513537\n")
+
+    // The missing value would have to be 10.
+    expect run_command("repair isbn 080442957?")
+      == no("Not repaired: no reading fits, so a character was misread.\n")
+  })
+}
+
+test "repair refuses what isn't a pattern" with scenarios {
+  with_tool(() => {
+    expect run_command("repair isbn 03?") == refused("03?: it has 3 characters instead of 10")
+    expect run_command("repair isbn 03X") == refused("03X: 'X' isn't in the alphabet")
+    expect run_command("repair isbn 03[1")
+      == refused("03[1: brackets go around the choices for one character, as in [8B]")
+    expect run_command("repair isbn 030640615? --limit 0").exit_code == 2
+  })
+}

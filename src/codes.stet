@@ -1,0 +1,53 @@
+// The two jobs that are done on a single code: repairing it, and completing it.
+import ./alphabet { Alphabet, is_separator }
+import ./scheme { Scheme }
+import ./search { Slot, readings }
+
+pub data BadBrackets {}
+
+pub BadBrackets is Shown {
+  fn text(self) -> Text {
+    "brackets go around the choices for one character, as in [8B]"
+  }
+}
+
+// Reads a damaged code, in which ? is any character and [8B] is either 8 or B.
+pub fn parse_pattern(alphabet: Alphabet, typed: Str) -> List<Slot> {
+  var pattern = List<Slot>(), rest = typed
+  loop {
+    (plain, bracketed) = rest.cut('[')
+    for symbol in plain.chars {
+      if symbol == ']' { fail BadBrackets {} }
+      if is_separator(symbol) { continue }
+      pattern.push(if symbol == '?' { :unknown } else { :known(alphabet.value_of(symbol)) })
+    }
+
+    (inside, some(after)) = (bracketed else return pattern).cut(']') else fail BadBrackets {}
+
+    // If a hyphen were skipped here, [0-9] would mean just 0 or 9, and could be repaired wrongly.
+    choices = inside.char_list().map(symbol => alphabet.value_of(symbol))
+    if choices.is_empty() { fail BadBrackets {} }
+
+    pattern.push(:one_of(choices))
+    rest = after
+  }
+}
+
+pub type Repair =
+  | repaired(List<Int>)
+  | no_reading
+  | ambiguous(List<List<Int>>)
+  | too_many(List<List<Int>>)  // These are only the first of the readings.
+
+// Repairs a code if exactly one reading fits, and otherwise lists up to `limit` readings.
+pub fn repair(scheme: Scheme, pattern: [Slot], limit: Size) -> Repair {
+  require pattern.size == scheme.length, limit >= 1
+
+  // Asking for one more shows whether the list is whole, even if the limit is 1.
+  found = readings(scheme, pattern, limit + 1)
+  match found {
+    [] => :no_reading
+    [only] => :repaired(only)
+    else => if found.size <= limit { :ambiguous(found) } else { :too_many(found[..limit]) }
+  }
+}
