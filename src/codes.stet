@@ -51,3 +51,15 @@ pub fn repair(scheme: Scheme, pattern: [Slot], limit: Size) -> Repair {
     else => if found.size <= limit { :ambiguous(found) } else { :too_many(found[..limit]) }
   }
 }
+
+// Adds the check characters to a body. Returns none if no characters can make it valid, and the
+// first code in the alphabet's order if several can.
+pub fn complete(scheme: Scheme, body: [Int]) -> List<Int>? {
+  require body.size == scheme.body_length()
+
+  pattern = List.filled_by(scheme.length, at => {
+    if at < body.size { Slot.known(body[at]) } else { Slot.unknown }
+  })
+
+  readings(scheme, pattern, 1).first()
+}

@@ -5,11 +5,16 @@ import system
 import ./codes
 import ./scheme { Scheme }
 import ./scheme_file
+import ./search { Slot }
 
 // Designs check characters for printed codes, and works out which typing mistakes they catch.
 type Command =
-  | check(scheme: cli.File, codes: List<Text>)     // test each code, or each line of input
-  | repair(scheme: cli.File, code: Text, Listing)  // solve for smudges, written as ? or as [8B]
+  // add the check characters to each body, or to each line of input
+  | complete(scheme: cli.File, bodies: List<Text>)
+  // test each code, or each line of input
+  | check(scheme: cli.File, codes: List<Text>)
+  // solve for smudged characters, written as ? or as [8B]
+  | repair(scheme: cli.File, code: Text, Listing)
 
 data Listing {
   limit: Limit = 20,  // list at most this many readings
@@ -29,6 +34,19 @@ table Answer | exit_code: u8 {
 // The command couldn't answer, because of something that it was given.
 data Refusal { message: Text }
 
+type CodeError = wrong_length(actual: Int, expected: Int) | fails_check | no_completion
+
+CodeError is Shown {
+  fn text(self) -> Text {
+    match self {
+      :wrong_length(actual, expected) =>
+        "it has {actual.with_noun("character", "characters")} instead of {expected}"
+      :fails_check => "it fails the check"
+      :no_completion => "no check characters fit it"
+    }
+  }
+}
+
 fn main() -> u8 {
   command = cli.read<Command>("prizecode") catch e { return cli.report(e) }
   answer = run(command) catch refusal {
@@ -41,41 +59,58 @@ fn main() -> u8 {
 
 fn run(command: Command) -> Answer {
   match command {
+    :complete(file, bodies) => complete_codes(load(file), bodies)
     :check(file, typed) => check_codes(load(file), typed)
     :repair(file, typed, listing) => repair_code(load(file), typed, listing.limit)
   }
 }
 
-fn check_codes(scheme: Scheme, operands: [Text]) -> Answer {
+// Only finished codes go to standard output, so that it can go straight to the printer.
+fn complete_codes(scheme: Scheme, operands: [Text]) -> Answer {
   var answer = Answer.yes
   for_each_input(operands, typed => {
-    if objection(scheme, typed) is some(reason) {
-      Console.print("{printable(typed)}: invalid, {reason}")
+    code = complete_code(scheme, typed) catch e {
+      warn("skipped {printable(typed)}: {e}")
       answer = :no
-    } else {
-      Console.print("{printable(typed)}: valid")
+      return
     }
+
+    Console.print(scheme.alphabet.spell(code))
   })
 
   answer
 }
 
-// Says what's wrong with a code, or returns none if it's valid.
-fn objection(scheme: Scheme, typed: Str) -> Text? {
-  code = scheme.alphabet.read(typed) catch e { return "{e}" }
-  if code.size != scheme.length { return wrong_length(code.size, scheme.length) }
-  if not scheme.accepts(code) { return "it fails the check" }
+fn complete_code(scheme: Scheme, typed: Str) -> List<Int> {
+  body = scheme.alphabet.read(typed)
+  require_length(body.size, scheme.body_length())
+  codes.complete(scheme, body) else fail CodeError.no_completion
+}
 
-  none
+fn check_codes(scheme: Scheme, operands: [Text]) -> Answer {
+  var answer = Answer.yes
+  for_each_input(operands, typed => {
+    check_code(scheme, typed) catch e {
+      Console.print("{printable(typed)}: invalid, {e}")
+      answer = :no
+      return
+    }
+
+    Console.print("{printable(typed)}: valid")
+  })
+
+  answer
+}
+
+fn check_code(scheme: Scheme, typed: Str) {
+  code = scheme.alphabet.read(typed)
+  require_length(code.size, scheme.length)
+  if not scheme.accepts(code) { fail CodeError.fails_check }
 }
 
 fn repair_code(scheme: Scheme, typed: Str, limit: Limit) -> Answer {
-  pattern = codes.parse_pattern(scheme.alphabet, typed) catch e {
+  pattern = read_pattern(scheme, typed) catch e {
     fail Refusal { message: "{printable(typed)}: {e}" }
-  }
-
-  if pattern.size != scheme.length {
-    fail Refusal { message: "{printable(typed)}: {wrong_length(pattern.size, scheme.length)}" }
   }
 
   match codes.repair(scheme, pattern, limit) {
@@ -101,8 +136,14 @@ fn print_readings(scheme: Scheme, readings: [List<Int>]) {
   for code in readings { Console.print("  {scheme.alphabet.spell(code)}") }
 }
 
-fn wrong_length(actual: Int, expected: Int) -> Text {
-  "it has {actual.with_noun("character", "characters")} instead of {expected}"
+fn read_pattern(scheme: Scheme, typed: Str) -> List<Slot> {
+  pattern = codes.parse_pattern(scheme.alphabet, typed)
+  require_length(pattern.size, scheme.length)
+  pattern
+}
+
+fn require_length(actual: Int, expected: Int) {
+  if actual != expected { fail CodeError.wrong_length(actual, expected) }
 }
 
 fn load(file: cli.File) -> Scheme {

@@ -98,3 +98,27 @@ test "repair refuses what isn't a pattern" with scenarios {
     expect run_command("repair isbn 030640615? --limit 0").exit_code == 2
   })
 }
+
+test "complete adds the check characters" with scenarios {
+  with_tool(() => {
+    expect run_command("complete isbn 0-306-40615 000000000") == yes("0306406152\n0000000000\n")
+    expect run_command("complete norway", input: "150765005\n") == yes("15076500565\n")
+    expect run_command("complete ean", input: "") == yes("")
+  })
+}
+
+test "complete reports each body that it skips, and goes on" with scenarios {
+  with_tool(() => {
+    expect run_command("complete isbn", input: "080442957\n12\n08044295X\n030640615\n")
+      == CommandResult {
+        exit_code: 1,
+        stdout: "0306406152\n",
+        stderr: """
+          prizecode: skipped 080442957: no check characters fit it
+          prizecode: skipped 12: it has 2 characters instead of 9
+          prizecode: skipped 08044295X: 'X' isn't in the alphabet
+
+          """,
+      }
+  })
+}

@@ -16,6 +16,8 @@ pub data Scheme { alphabet: Alphabet, length: Size, checks: List<Check> }
     checks.size < length <= max_length,
     every check in checks { check.weights.size == length }
 
+pub fn Scheme.body_length(self) -> Size { @length - @checks.size }
+
 pub spec fn weighted_sum(weights: [Weight], code: [Int]) -> Int {
   require code.size <= weights.size
 
