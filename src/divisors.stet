@@ -1,0 +1,68 @@
+// Works out which shifts the checks are blind to. A shift changes a weighted sum by the same amount
+// in every code, so this doesn't depend on the code's other characters.
+import ./mistakes { Kind, Place, Shift }
+import ./scheme { Check, Scheme }
+
+// Returns the number whose multiples, and no others, leave no remainder when they're multiplied by
+// `factor`. The more that the factor has in common with the modulus, the smaller it is.
+pub fn blind_step(factor: Int, modulus: Int) -> Int {
+  require factor > Int.min_value(), modulus >= 1
+
+  modulus / factor.gcd(modulus)
+}
+
+// How much a mistake changes the weighted sum for each 1 that its first value moves.
+pub fn factor_at(check: Check, place: Place, echo: Int) -> Int {
+  require place.second < check.weights.size
+
+  check.weights[place.first] + echo * check.weights[place.second]
+}
+
+// Lists the shifts of this kind that no check notices at this place. Undoing a shift goes unnoticed
+// too, so this lists only the direction that raises the first value.
+pub fn blind_shifts(scheme: Scheme, kind: Kind, place: Place) -> List<Shift> {
+  require place.second < scheme.length
+
+  if kind.echo is some(echo) {
+    blind_echoed_shifts(scheme, place, echo)
+  } else {
+    blind_unrelated_shifts(scheme, place)
+  }
+}
+
+fn blind_echoed_shifts(scheme: Scheme, place: Place, echo: Int) -> List<Shift> {
+  require place.second < scheme.length
+
+  steps = scheme.checks.map(check => blind_step(factor_at(check, place, echo), check.modulus))
+  var shifts = List<Shift>()
+  for first in 1..scheme.alphabet.size() {
+    if steps.all(step => first % step == 0) { shifts.push(Shift { first, second: echo * first }) }
+  }
+
+  shifts
+}
+
+// With two independent moves there's no single factor, so each pair of moves is tried.
+fn blind_unrelated_shifts(scheme: Scheme, place: Place) -> List<Shift> {
+  require place.second < scheme.length
+
+  size = scheme.alphabet.size()
+  var shifts = List<Shift>()
+  for first in 1..size {
+    for second in 1 - size..size {
+      shift = Shift { first, second }
+      if second != 0 and is_blind(scheme, place, shift) { shifts.push(shift) }
+    }
+  }
+
+  shifts
+}
+
+fn is_blind(scheme: Scheme, place: Place, shift: Shift) -> Bool {
+  require place.second < scheme.length
+
+  scheme.checks.all(check => {
+    change = check.weights[place.first] * shift.first + check.weights[place.second] * shift.second
+    change % check.modulus == 0
+  })
+}

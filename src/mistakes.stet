@@ -1,0 +1,33 @@
+// The kinds of typing mistake, and what each one does to a code.
+
+// - `gap` is how far apart the two changed characters are. It's 0 if only one changes, and none if
+//   they may be any distance apart.
+// - `echo` is how far the second character's value moves when the first one's moves by 1. It's none
+//   if the two are unrelated.
+pub table Kind | label: Str   | meaning: Str                           | gap: Int? | echo: Int? {
+  single       | "single"     | "one wrong character"                  | 0         | 0
+  look_alike   | "look-alike" | "one character read as its look-alike" | 0         | 0
+  swap         | "swap"       | "ab typed as ba"                       | 1         | -1
+  jump_swap    | "jump-swap"  | "abc typed as cba"                     | 2         | -1
+  any_swap     | "any-swap"   | "any two characters exchanged"         | none      | -1
+  twin         | "twin"       | "aa typed as bb"                       | 1         | 1
+  jump_twin    | "jump-twin"  | "aca typed as bcb"                     | 2         | 1
+  double       | "double"     | "any two wrong characters"             | none      | none
+}
+
+// The positions that a mistake changes. They're the same if it changes only one.
+pub data Place { first: Size, second: Size } where first <= second
+
+// How far a mistake moves the values at its place.
+pub data Shift { first: Int, second: Int }
+
+// Groups of values whose characters are mistaken for each other.
+pub data LookAlikes { groups: List<List<Int>> }
+
+pub fn LookAlikes.confuses(self, a: Int, b: Int) -> Bool {
+  @groups.any(group => group.has(a) and group.has(b))
+}
+
+pub fn Kind.can_happen_at(self, place: Place) -> Bool {
+  if @gap is some(gap) { place.second - place.first == gap } else { place.first < place.second }
+}
