@@ -62,6 +62,8 @@ fn expand_ranges(written: [Char]) -> List<Char> {
 
 pub fn Alphabet.size(self) -> Size { @symbols.size }
 
+pub fn Alphabet.text(self) -> Text { @spell(List.filled_by(@size(), value => value)) }
+
 pub fn Alphabet.value_of(self, symbol: Char) -> Int {
   if @symbols.find(symbol) is some(value) { return value }
   if not @ignores_case { fail Foreign { symbol } }

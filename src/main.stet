@@ -2,28 +2,46 @@
 import cli
 import io
 import system
+import ./audit
 import ./codes
+import ./concerns { Concerns }
+import ./report
 import ./scheme { Scheme }
-import ./scheme_file
+import ./scheme_file { SchemeFile }
 import ./search { Slot }
 
 // Designs check characters for printed codes, and works out which typing mistakes they catch.
 type Command =
+  // work out which mistakes slip through
+  | audit(scheme: cli.File, AuditOptions)
   // add the check characters to each body, or to each line of input
   | complete(scheme: cli.File, bodies: List<Text>)
   // test each code, or each line of input
   | check(scheme: cli.File, codes: List<Text>)
   // solve for smudged characters, written as ? or as [8B]
-  | repair(scheme: cli.File, code: Text, Listing)
+  | repair(scheme: cli.File, code: Text, RepairOptions)
 
-data Listing {
-  limit: Limit = 20,  // list at most this many readings
+data AuditOptions {
+  mistakes: Text?,               // the kinds to examine, in place of the scheme's own
+  look_alikes: Text?,            // groups such as 0OQ,8B, in place of the scheme's own
+  limit: Limit = default_limit,  // list at most this many weaknesses of each kind
 }
+
+data RepairOptions {
+  limit: Limit = default_limit,  // list at most this many readings
+}
+
+const default_limit = 20
 
 type Limit = Size where it >= 1
 
 Command is cli.Cli
-Listing is cli.Cli
+
+AuditOptions is cli.Cli {
+  mistakes as "--mistakes KINDS", look_alikes as "--look-alikes GROUPS"
+}
+
+RepairOptions is cli.Cli
 
 // Each command answers a question, and the exit code gives the answer.
 table Answer | exit_code: u8 {
@@ -59,11 +77,35 @@ fn main() -> u8 {
 
 fn run(command: Command) -> Answer {
   match command {
-    :complete(file, bodies) => complete_codes(load(file), bodies)
-    :check(file, typed) => check_codes(load(file), typed)
-    :repair(file, typed, listing) => repair_code(load(file), typed, listing.limit)
+    :audit(file, options) => audit_scheme(load(file), options)
+    :complete(file, bodies) => complete_codes(load(file).scheme, bodies)
+    :check(file, typed) => check_codes(load(file).scheme, typed)
+    :repair(file, typed, options) => repair_code(load(file).scheme, typed, options.limit)
   }
 }
+
+fn audit_scheme(file: SchemeFile, options: AuditOptions) -> Answer {
+  alphabet = file.scheme.alphabet
+  names = options.mistakes.map(split_list) else file.concerns.names()
+  groups = options.look_alikes.map(split_list) else file.concerns.groups(alphabet)
+  concerns = Concerns.parse(alphabet, names, groups) catch e { fail Refusal { message: "{e}" } }
+  Console.print(report.describe(file.scheme))
+  print_verdicts(file.scheme, concerns, options.limit)
+}
+
+fn print_verdicts(scheme: Scheme, concerns: Concerns, limit: Limit) -> Answer {
+  var answer = Answer.yes
+  for kind in concerns.kinds {
+    // Asking for one more shows whether the list is whole.
+    weaknesses = audit.weaknesses(scheme, concerns.look_alikes, kind, limit + 1)
+    if not weaknesses.is_empty() { answer = :no }
+    Console.print(report.verdict(scheme, kind, weaknesses, limit).trim_end())
+  }
+
+  answer
+}
+
+fn split_list(list: Str) -> List<Text> { list.split(',').map(item => "{item.trim()}") }
 
 // Only finished codes go to standard output, so that it can go straight to the printer.
 fn complete_codes(scheme: Scheme, operands: [Text]) -> Answer {
@@ -146,7 +188,7 @@ fn require_length(actual: Int, expected: Int) {
   if actual != expected { fail CodeError.wrong_length(actual, expected) }
 }
 
-fn load(file: cli.File) -> Scheme {
+fn load(file: cli.File) -> SchemeFile {
   bytes = io.read(file.path()) catch e { fail Refusal { message: "{e.unquoted()}" } }
   scheme_file.decode(bytes) catch e { fail Refusal { message: "{file.text()}: {e}" } }
 }

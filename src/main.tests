@@ -122,3 +122,51 @@ test "complete reports each body that it skips, and goes on" with scenarios {
       }
   })
 }
+
+test "audit finds the known weakness of grocery codes" with scenarios {
+  with_tool(() => {
+    expect run_command("audit ean --limit 2") == no("""
+      Alphabet: 0123456789
+      Length: 8, with 1 check character at the end
+      Modulus 10, weights 3 1 3 1 3 1 3 1
+
+      single (one wrong character): caught
+      swap (ab typed as ba): NOT caught
+        at   such as   shift  meant     typed     common divisor
+        1,2  05 -> 50  +5,-5  05000005  50000005  gcd(2, 10) = 2
+        2,3  05 -> 50  +5,-5  00500005  05000005  gcd(2, 10) = 2
+        There are more. Raise --limit to see them.
+
+      """)
+    expect not run_command("audit ean --limit 7").stdout.contains("There are more")
+  })
+}
+
+test "audit examines the kinds and look-alikes that it's asked to" with scenarios {
+  with_tool(() => {
+    expect run_command("audit isbn --mistakes any-swap,twin,double --limit 1") == no("""
+      Alphabet: 0123456789
+      Length: 10, with 1 check character at the end
+      Modulus 11, weights 10 9 8 7 6 5 4 3 2 1
+
+      any-swap (any two characters exchanged): caught
+      twin (aa typed as bb): NOT caught
+        at   such as   shift  meant       typed       common divisor
+        5,6  00 -> 11  +1,+1  0000000000  0000110000  gcd(11, 11) = 11
+        There are more. Raise --limit to see them.
+      double (any two wrong characters): NOT caught
+        at   such as   shift  meant       typed
+        1,2  06 -> 10  +1,-6  0600000001  1000000001
+        There are more. Raise --limit to see them.
+
+      """)
+    expect run_command("audit norway").exit_code == 0
+
+    write_file("nines", ean.replace("10", "9").replace("3,", "1,"))
+    expect run_command("audit nines --mistakes look-alike --look-alikes 17,38").exit_code == 0
+    expect run_command("audit nines --mistakes look-alike --look-alikes 17,089").stdout
+      .contains("\n  8   0 -> 9   +9     00000000  00000009  gcd(1, 9) = 1\n")
+    expect run_command("audit ean --mistakes look-alike")
+      == refused("say which characters look alike, as in --look-alikes 0O,8B")
+  })
+}

@@ -1,9 +1,19 @@
 // A scheme as it's saved: JSON that people can edit, and that other programs can check codes by.
 import json { Json }
 import ./alphabet { Alphabet }
+import ./concerns { Concerns }
 import ./scheme { Check, Modulus, Scheme, Weight, max_length }
 
-data SavedScheme { alphabet: Text, checks: List<SavedCheck> }
+// A scheme, with the mistakes that it's meant to catch.
+pub data SchemeFile { scheme: Scheme, concerns: Concerns }
+
+data SavedScheme {
+  alphabet: Text,
+  mistakes: List<Text> = [],
+  look_alikes: List<Text> = [],
+  checks: List<SavedCheck>,
+}
+
 data SavedCheck { modulus: Modulus, weights: List<Weight> }
 
 SavedScheme is Json { is_saved = true }
@@ -19,7 +29,7 @@ pub ShapeError is Shown {
   fn text(self) -> Text { @message }
 }
 
-pub fn decode(bytes: [u8]) -> Scheme {
+pub fn decode(bytes: [u8]) -> SchemeFile {
   saved = json.decode_strict<SavedScheme>(bytes)
   alphabet = Alphabet.parse(saved.alphabet)
   checks = saved.checks.map(check => Check { modulus: check.modulus, weights: check.weights })
@@ -30,5 +40,6 @@ pub fn decode(bytes: [u8]) -> Scheme {
   if length <= checks.size { fail ShapeError.too_short }
   if length > max_length { fail ShapeError.too_long }
 
-  Scheme { alphabet, length, checks }
+  concerns = Concerns.parse(alphabet, saved.mistakes, saved.look_alikes)
+  SchemeFile { scheme: Scheme { alphabet, length, checks }, concerns }
 }
