@@ -1,0 +1,155 @@
+// Chooses moduli and weights. This is a greedy search that only proposes a scheme. What the scheme
+// catches is always decided by the audit.
+import ./alphabet { Alphabet }
+import ./audit { weaknesses }
+import ./concerns { Concerns }
+import ./divisors { blind_step }
+import ./mistakes { Kind }
+import ./scheme { Check, Modulus, Scheme, Weight, max_length }
+
+pub type Length = Size where 2 <= it <= max_length
+pub type CheckCount = Size where 1 <= it <= 2
+
+// What the designer asks for. The search chooses whatever is none.
+pub data Brief {
+  alphabet: Alphabet,
+  length: Length,
+  concerns: Concerns,
+  check_count: CheckCount? = none,
+  modulus: Modulus? = none,
+} where (check_count else 1) < length
+
+// Returns the cheapest scheme that it finds to catch every kind in the brief. If it finds none, an
+// earlier kind counts for more than all of those after it.
+pub fn design(brief: Brief) -> Scheme {
+  var best: (Scheme, List<Bool>)? = none
+  for check_count in brief.check_counts() {
+    for modulus in brief.moduli() {
+      scheme = propose(brief, check_count, modulus)
+      misses = brief.concerns.kinds.map(kind => {
+        not weaknesses(scheme, brief.concerns.look_alikes, kind, 1).is_empty()
+      })
+
+      if not misses.has(true) { return scheme }
+      if best is not some((_, fewest)) or misses < fewest { best = (scheme, misses) }
+    }
+  }
+
+  (best else panic("there's always a check count and a modulus to try")).0
+}
+
+fn Brief.check_counts(self) -> List<CheckCount> {
+  if @check_count is some(given) { [given] } else if @length > 2 { [1, 2] } else { [1] }
+}
+
+// A smaller modulus would miss single mistakes. A larger one would leave half of the bodies without
+// a check character, and there's always a prime in this range.
+fn Brief.moduli(self) -> List<Modulus> {
+  if @modulus is some(given) { return [given] }
+
+  size = @alphabet.size()
+  List.filled_by(size, extra => size + extra)
+}
+
+// A position's weight in each check. With only one check, the second is 0.
+data Column { first: Weight, second: Weight }
+
+// `far_costs` has, for each kind whose characters may be any distance apart, what this column would
+// cost beside all of those that have been chosen.
+data Candidate { column: Column, far_costs: List<Int> }
+
+// Chooses a column for each position, from right to left.
+fn propose(brief: Brief, check_count: CheckCount, modulus: Modulus) -> Scheme {
+  // Ties go to the column that makes one smudge solvable, and then two.
+  var priorities = copy brief.concerns.kinds
+  priorities.push_unique(:single)
+  priorities.push_unique(:double)
+
+  scorer = Scorer { size: brief.alphabet.size(), modulus, look_alikes: look_alike_shifts(brief) }
+  var candidates = columns_to_try(check_count, modulus).map(column => {
+    Candidate { column, far_costs: List.filled(priorities.size, 0) }
+  })
+
+  var chosen = List<Column>()
+  for from_end in 0..brief.length {
+    // Each check character has weight 1 in its own check and 0 in the other, so that they can make
+    // up as many different remainders as possible.
+    column = if from_end == check_count - 1 {
+      Column { first: 1, second: 0 }
+    } else if from_end == 0 {
+      Column { first: 0, second: 1 }
+    } else {
+      cheapest = candidates.min_by(candidate => scorer.costs(priorities, candidate, chosen))
+      (cheapest else panic("there's always a column to try")).column
+    }
+
+    chosen.push(column)
+    for rank, kind in priorities {
+      if kind.gap is not none { continue }
+      for edit candidate in candidates {
+        candidate.far_costs[rank] += scorer.cost(kind, candidate.column, column)
+      }
+    }
+  }
+
+  chosen.reverse()
+  var checks: List<Check> = [Check { modulus, weights: chosen.map(column => column.first) }]
+  if check_count == 2 {
+    checks.push(Check { modulus, weights: chosen.map(column => column.second) })
+  }
+
+  Scheme { alphabet: brief.alphabet, length: brief.length, checks }
+}
+
+// This is every column, unless the modulus is so large that a sample of this size is plenty.
+const max_candidates = 65_536
+
+fn columns_to_try(check_count: CheckCount, modulus: Modulus) -> List<Column> {
+  if check_count == 1 {
+    return List.filled_by(min(modulus, max_candidates), first => Column { first, second: 0 })
+  }
+
+  side = min(modulus, max_candidates.isqrt())
+  List.filled_by(side * side, index => Column { first: index / side, second: index % side })
+}
+
+fn look_alike_shifts(brief: Brief) -> List<Int> {
+  var shifts = Set<Int>()
+  for group in brief.concerns.look_alikes.groups {
+    for low in group {
+      for high in group {
+        if low < high { shifts.add(high - low) }
+      }
+    }
+  }
+
+  shifts.keys()
+}
+
+type Scorer { size: Size, modulus: Modulus, look_alikes: List<Int> }
+
+// The cost, for each kind, of putting a candidate to the left of the columns that have been chosen.
+fn Scorer.costs(self, kinds: [Kind], candidate: Candidate, chosen: [Column]) -> List<Int> {
+  List.filled_by(kinds.size, rank => {
+    gap = kinds[rank].gap else return candidate.far_costs[rank]
+    if gap > chosen.size { return 0 }
+
+    other = if gap == 0 { candidate.column } else { chosen[chosen.size - gap] }
+    @cost(kinds[rank], candidate.column, other)
+  })
+}
+
+// Counts the shifts of one kind that two columns are blind to. For double mistakes it only ranks
+// them: two checks tell any two moves apart if their determinant shares nothing with the modulus.
+fn Scorer.cost(self, kind: Kind, left: Column, right: Column) -> Int {
+  echo =
+    kind.echo else return (left.first * right.second - left.second * right.first).gcd(@modulus) - 1
+
+  factor = (left.first + echo * right.first).gcd(left.second + echo * right.second)
+  step = blind_step(factor, @modulus)
+  if kind == :look_alike {
+    @look_alikes.count(shift => shift % step == 0)
+  } else {
+    (@size - 1) / step
+  }
+}

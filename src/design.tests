@@ -1,0 +1,53 @@
+fn brief_for(size: Size, length: Length, names: List<Text>, groups: List<Text> = []) -> Brief {
+  alphabet = Alphabet.parse("0123456789ABCDEFGHIJKLMNOPQRSTUVWXYZ".first_bytes(size))
+  Brief { alphabet, length, concerns: Concerns.parse(alphabet, names, groups) }
+}
+
+// The moduli of the scheme that's designed, and the kinds in the brief that it misses.
+fn outcome(brief: Brief) -> (List<Int>, List<Kind>) {
+  scheme = design(brief)
+  missed = brief.concerns.kinds.filter(kind => {
+    not weaknesses(scheme, brief.concerns.look_alikes, kind, 1).is_empty()
+  })
+
+  (scheme.checks.map(check => Int(check.modulus)), missed)
+}
+
+test "single mistakes and swaps take one check, with the first odd modulus that's large enough" {
+  size = each(2..=36)
+  modulus = if size % 2 == 1 { size } else { size + 1 }
+  expect outcome(brief_for(size, 12, ["single", "swap"])) == ([modulus], [])
+}
+
+test "a second check is added only when one can't do" {
+  expect outcome(brief_for(10, 10, ["single"])) == ([10], [])
+  expect outcome(brief_for(10, 10, ["single", "any-swap"])) == ([11], [])
+  expect outcome(brief_for(10, 11, ["single", "any-swap"])) == ([13], [])
+  expect outcome(brief_for(10, 12, ["all"])) == ([11, 11], [])
+  expect outcome(brief_for(32, 12, ["all"])) == ([37, 37], [])
+}
+
+test "two checks catch nearby mistakes with an even modulus" {
+  brief = brief_for(10, 20, ["single", "swap", "jump-swap", "twin", "jump-twin"])
+  expect outcome(Brief { ..brief, modulus: 10 }) == ([10, 10], [])
+}
+
+test "when not everything can be caught, the kind that's listed first wins" {
+  single_first = brief_for(10, 8, ["single", "swap"])
+  swap_first = brief_for(10, 8, ["swap", "single"])
+  expect outcome(Brief { ..single_first, check_count: 1, modulus: 10 }) == ([10], [:swap])
+  expect outcome(Brief { ..swap_first, check_count: 1, modulus: 10 }) == ([10], [:single])
+  expect outcome(Brief { ..brief_for(10, 8, ["double", "single", "swap"]), check_count: 1 })
+    == ([11], [:double])
+}
+
+test "look-alikes can be caught where other single mistakes can't" {
+  brief = brief_for(10, 8, ["swap"], ["17", "068"])
+  expect outcome(Brief { ..brief, check_count: 1, modulus: 10 }) == ([10], [])
+}
+
+test "the shortest code has one check, and the largest modulus works" {
+  expect design(brief_for(10, 2, ["all"])).checks.size == 1
+  expect outcome(Brief { ..brief_for(10, 4, ["single"]), check_count: 2, modulus: 1_000_000_000 })
+    == ([1_000_000_000, 1_000_000_000], [])
+}
