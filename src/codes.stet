@@ -40,7 +40,7 @@ pub type Repair =
   | too_many(List<List<Int>>)  // These are only the first of the readings.
 
 // Repairs a code if exactly one reading fits, and otherwise lists up to `limit` readings.
-pub fn repair(scheme: Scheme, pattern: [Slot], limit: Size) -> Repair {
+pub fn repair(scheme: Scheme, pattern: [Slot], limit: Int) -> Repair {
   require pattern.size == scheme.length, limit >= 1
 
   // Asking for one more shows whether the list is whole, even if the limit is 1.

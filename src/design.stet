@@ -7,8 +7,8 @@ import ./divisors { blind_step }
 import ./mistakes { Kind }
 import ./scheme { Check, Modulus, Scheme, Weight, max_length }
 
-pub type Length = Size where 2 <= it <= max_length
-pub type CheckCount = Size where 1 <= it <= 2
+pub type Length = Int where 2 <= it <= max_length
+pub type CheckCount = Int where 1 <= it <= 2
 
 // What the designer asks for. The search chooses whatever is none.
 pub data Brief {
@@ -51,6 +51,17 @@ fn Brief.moduli(self) -> List<Modulus> {
   List.filled_by(size, extra => size + extra)
 }
 
+// Estimates the share of bodies that a designed scheme can complete. Each check character can make
+// up as many remainders as the alphabet has values.
+pub fn usable_share(scheme: Scheme) -> F64 {
+  var share = 1.0
+  for check in scheme.checks {
+    share *= F64(min(scheme.alphabet.size(), check.modulus)) / F64(check.modulus)
+  }
+
+  share
+}
+
 // A position's weight in each check. With only one check, the second is 0.
 data Column { first: Weight, second: Weight }
 
@@ -79,8 +90,8 @@ fn propose(brief: Brief, check_count: CheckCount, modulus: Modulus) -> Scheme {
     } else if from_end == 0 {
       Column { first: 0, second: 1 }
     } else {
-      cheapest = candidates.min_by(candidate => scorer.costs(priorities, candidate, chosen))
-      (cheapest else panic("there's always a column to try")).column
+      cheapest = candidates.find_min_by(candidate => scorer.costs(priorities, candidate, chosen))
+      candidates[cheapest else panic("there's always a column to try")].column
     }
 
     chosen.push(column)

@@ -2,16 +2,20 @@
 import cli
 import io
 import system
+import ./alphabet { Alphabet }
 import ./audit
 import ./codes
 import ./concerns { Concerns }
+import ./design { Brief, CheckCount, Length }
 import ./report
-import ./scheme { Scheme }
+import ./scheme { Modulus, Scheme }
 import ./scheme_file { SchemeFile }
 import ./search { Slot }
 
 // Designs check characters for printed codes, and works out which typing mistakes they catch.
 type Command =
+  // choose the weights, and save them in a new file
+  | design(scheme: cli.File, DesignOptions)
   // work out which mistakes slip through
   | audit(scheme: cli.File, AuditOptions)
   // add the check characters to each body, or to each line of input
@@ -20,6 +24,18 @@ type Command =
   | check(scheme: cli.File, codes: List<Text>)
   // solve for smudged characters, written as ? or as [8B]
   | repair(scheme: cli.File, code: Text, RepairOptions)
+
+data DesignOptions {
+  alphabet: Text,  // the characters, with ranges, as in 0-9A-Z
+  length: Length,  // of a whole code, with its check characters
+  // most important first (default single,swap): single, look-alike, swap, jump-swap, any-swap,
+  // twin, jump-twin, double or all
+  mistakes: Text?,
+  look_alikes: Text?,            // groups such as 0OQ,8B
+  checks: CheckCount?,           // how many checks (default: as few as will do)
+  modulus: Modulus?,             // of each check (default: as small as will do)
+  limit: Limit = default_limit,  // list at most this many weaknesses of each kind
+} where (checks else 1) < length, "--length has to be more than --checks"
 
 data AuditOptions {
   mistakes: Text?,               // the kinds to examine, in place of the scheme's own
@@ -33,9 +49,16 @@ data RepairOptions {
 
 const default_limit = 20
 
-type Limit = Size where it >= 1
+// The searches ask for one more than this, which has to fit.
+type Limit = Int where 1 <= it < Int.max_value()
 
 Command is cli.Cli
+
+DesignOptions is cli.Cli {
+  alphabet as "--alphabet CHARACTERS"
+  mistakes as "--mistakes KINDS"
+  look_alikes as "--look-alikes GROUPS"
+}
 
 AuditOptions is cli.Cli {
   mistakes as "--mistakes KINDS", look_alikes as "--look-alikes GROUPS"
@@ -66,6 +89,9 @@ CodeError is Shown {
 }
 
 fn main() -> u8 {
+  // A scheme is never overwritten or removed.
+  claim never uses files except [io.read, io.save_new]
+
   command = cli.read<Command>("prizecode") catch e { return cli.report(e) }
   answer = run(command) catch refusal {
     warn(refusal.message)
@@ -77,10 +103,35 @@ fn main() -> u8 {
 
 fn run(command: Command) -> Answer {
   match command {
+    :design(file, options) => design_scheme(file, options)
     :audit(file, options) => audit_scheme(load(file), options)
     :complete(file, bodies) => complete_codes(load(file).scheme, bodies)
     :check(file, typed) => check_codes(load(file).scheme, typed)
     :repair(file, typed, options) => repair_code(load(file).scheme, typed, options.limit)
+  }
+}
+
+fn design_scheme(file: cli.File, options: DesignOptions) -> Answer {
+  brief = read_brief(options) catch e { fail Refusal { message: "{e}" } }
+  scheme = design.design(brief)
+  save(file, SchemeFile { scheme, concerns: brief.concerns })
+  Console.print(
+    "{report.describe(scheme)}{report.describe_usable_share(design.usable_share(scheme))}\n"
+  )
+  print_verdicts(scheme, brief.concerns, options.limit)
+}
+
+fn read_brief(options: DesignOptions) -> Brief {
+  alphabet = Alphabet.parse(options.alphabet)
+  names = options.mistakes.map(split_list) else []
+  groups = options.look_alikes.map(split_list) else []
+  concerns = Concerns.parse(alphabet, names, groups)
+  Brief {
+    alphabet,
+    length: options.length,
+    concerns,
+    check_count: options.checks,
+    modulus: options.modulus,
   }
 }
 
@@ -191,6 +242,18 @@ fn require_length(actual: Int, expected: Int) {
 fn load(file: cli.File) -> SchemeFile {
   bytes = io.read(file.path()) catch e { fail Refusal { message: "{e.unquoted()}" } }
   scheme_file.decode(bytes) catch e { fail Refusal { message: "{file.text()}: {e}" } }
+}
+
+fn save(file: cli.File, contents: SchemeFile) {
+  io.save_new(file.path(), scheme_file.encode(contents)) catch e {
+    advice = if e.reason is :exists {
+      ". Printed codes may depend on it, so choose another name"
+    } else {
+      ""
+    }
+
+    fail Refusal { message: "{e.unquoted()}{advice}" }
+  }
 }
 
 // Handles each operand, or if there are none, each line of standard input that isn't blank.

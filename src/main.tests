@@ -1,5 +1,7 @@
 // These tests run the real main on a simulated machine.
-import server/scenarios { CommandResult, run_command, write_file }
+import server/scenarios {
+  CommandResult, check_all_or_nothing, check_concurrent, read_file, run_command, write_file,
+}
 
 // The checks on books, on groceries and on Norwegian identity numbers.
 const isbn = `{"alphabet": "0-9", "checks": [{"modulus": 11, "weights": [10,9,8,7,6,5,4,3,2,1]}]}`
@@ -169,4 +171,80 @@ test "audit examines the kinds and look-alikes that it's asked to" with scenario
     expect run_command("audit ean --mistakes look-alike")
       == refused("say which characters look alike, as in --look-alikes 0O,8B")
   })
+}
+
+test "a designed scheme is saved, and the other commands use it" with scenarios {
+  heading = """
+    Alphabet: 0123456789ABCDEFGHIJKLMNOPQRSTUVWXYZ
+    Length: 8, with 1 check character at the end
+    Modulus 37, weights 2 1 2 1 2 1 2 1
+
+    """
+  share = "About 97.3% of bodies can be completed. No check characters fit the rest.\n"
+  verdicts = """
+
+    single (one wrong character): caught
+    swap (ab typed as ba): caught
+    look-alike (one character read as its look-alike): caught
+
+    """
+  with_tool(() => {
+    expect run_command("design caps --alphabet 0-9A-Z --length 8 --look-alikes 0OQ,8B")
+      == yes(heading + share + verdicts)
+    expect run_command("audit caps") == yes(heading + verdicts)
+
+    // 2 * 1 + 11 + 24 = 37, and O stands for 24.
+    expect run_command("complete caps 1b00000") == yes("1B00000O\n")
+    expect run_command("check caps 1800000O").exit_code == 1
+    expect run_command("repair caps 1?00-000o") == yes("1B00000O\n")
+  })
+}
+
+test "a design that misses something says so, and is still saved" with scenarios {
+  with_tool(() => {
+    result = run_command("design tens --alphabet 0-9 --length 6 --checks 1 --modulus 10")
+    expect result.exit_code == 1
+    expect result.stdout.contains("Every body can be completed.\n")
+    expect result.stdout.contains("swap (ab typed as ba): NOT caught\n")
+    expect run_command("audit tens").exit_code == 1
+  })
+}
+
+test "design refuses a bad brief, and saves nothing" with scenarios {
+  with_tool(() => {
+    expect run_command("design new --alphabet 0-9? --length 6")
+      == refused("'?' can't be in an alphabet")
+    expect run_command("design new --alphabet 0-9 --length 6 --look-alikes 0O")
+      == refused("'O' isn't in the alphabet")
+    for options in [
+      "1", "1001", "2 --checks 2", "6 --checks 3", "6 --modulus 1", "6 --mistakes x",
+    ] {
+      expect run_command("design new --alphabet 0-9 --length {options}").exit_code == 2
+    }
+
+    expect read_file("new") is none
+  })
+}
+
+test "design never overwrites a scheme" with scenarios {
+  with_tool(() => {
+    expect run_command("design isbn --alphabet 0-9 --length 6")
+      == refused("isbn: it already exists. Printed codes may depend on it, so choose another name")
+    expect read_file("isbn") == isbn
+  })
+}
+
+test "of two designs for one file at once, only one is saved" with scenarios {
+  with_tool(
+    () => check_concurrent(
+      "design new --alphabet 0-9 --length 6",
+      each("design new --alphabet A-Z --length 5", "audit new"),
+    )
+  )
+}
+
+test "whatever fails, a scheme is saved whole or not at all" with scenarios {
+  with_tool(() => check_all_or_nothing("design new --alphabet 0-9 --length 6", reads: [
+    "audit new",
+  ]))
 }

@@ -20,8 +20,15 @@ pub fn describe(scheme: Scheme) -> Text {
   text
 }
 
+pub fn describe_usable_share(share: F64) -> Text {
+  if share == 1.0 { return "Every body can be completed." }
+
+  amount = if share < 0.001 { "Under 0.1%" } else { "About {(share * 100.0).to_fixed(1)}%" }
+  "{amount} of bodies can be completed. No check characters fit the rest."
+}
+
 // Gives the verdict on one kind of mistake, and lists up to `limit` of its weaknesses.
-pub fn verdict(scheme: Scheme, kind: Kind, weaknesses: [Weakness], limit: Size) -> Text {
+pub fn verdict(scheme: Scheme, kind: Kind, weaknesses: [Weakness], limit: Int) -> Text {
   heading = "{kind.label} ({kind.meaning})"
   if weaknesses.is_empty() { return "{heading}: caught\n" }
 

@@ -29,6 +29,21 @@ pub ShapeError is Shown {
   fn text(self) -> Text { @message }
 }
 
+pub fn encode(file: SchemeFile) -> Text {
+  alphabet = file.scheme.alphabet
+  saved = SavedScheme {
+    alphabet: alphabet.text(),
+    mistakes: file.concerns.names(),
+    look_alikes: file.concerns.groups(alphabet),
+    checks: file.scheme.checks.map(check => SavedCheck {
+      modulus: check.modulus,
+      weights: check.weights,
+    }),
+  }
+
+  json.pretty(json.encode(saved)) + "\n"
+}
+
 pub fn decode(bytes: [u8]) -> SchemeFile {
   saved = json.decode_strict<SavedScheme>(bytes)
   alphabet = Alphabet.parse(saved.alphabet)
