@@ -1,5 +1,5 @@
-// Works out which shifts the checks are blind to. A shift changes a weighted sum by the same amount
-// in every code, so this doesn't depend on the code's other characters.
+// What common divisors say about a check. A shift changes a weighted sum by the same amount in
+// every code, so whether a check is blind to it doesn't depend on the code's other characters.
 import ./mistakes { Kind, Place, Shift }
 import ./scheme { Check, Scheme }
 
@@ -66,3 +66,13 @@ fn is_blind(scheme: Scheme, place: Place, shift: Shift) -> Bool {
     change % check.modulus == 0
   })
 }
+
+// For each position, and for the end of the code, the greatest common divisor of the modulus and of
+// the weights from there on.
+pub fn suffix_divisors(check: Check) -> List<Int> {
+  var divisors: List<Int> = List.filled(check.weights.size + 1, check.modulus)
+  for at in reverse 0..check.weights.size { divisors[at] = divisors[at + 1].gcd(check.weights[at]) }
+  divisors
+}
+
+expect suffix_divisors(Check { modulus: 12, weights: [3, -4, 6, 0] }) == [1, 2, 6, 12, 12]

@@ -18,6 +18,10 @@ pub data Scheme { alphabet: Alphabet, length: Size, checks: List<Check> }
 
 pub fn Scheme.body_length(self) -> Size { @length - @checks.size }
 
+// A scheme with only one check has it as both the first and the last.
+pub fn Scheme.first_check(self) -> read Check { @checks[0] }
+pub fn Scheme.last_check(self) -> read Check { @checks[@checks.size - 1] }
+
 pub spec fn weighted_sum(weights: [Weight], code: [Int]) -> Int {
   require code.size <= weights.size
 

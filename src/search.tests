@@ -30,9 +30,11 @@ test "the readings are those that trying every code finds" (
 }
 
 test "a long pattern with no reading is ruled out without trying every code" {
-  // Every weight but the last is even, so the last value can't be odd.
-  check = Check { modulus: 10, weights: List.filled_by(60, at => if at < 59 { 2 } else { 1 }) }
+  // Every weight but one is even, so the value at that position can't be odd.
+  odd_at = each(0, 30, 59)
+  check = Check { modulus: 10, weights: List.filled_by(60, at => if at == odd_at { 1 } else { 2 }) }
   scheme = Scheme { alphabet: Alphabet.parse("0-9"), length: 60, checks: [check] }
-  pattern = List.filled(59, Slot.unknown) + [:known(3)]
+  var pattern = List.filled(60, Slot.unknown)
+  pattern[odd_at] = :known(3)
   expect readings(scheme, pattern, 1).is_empty()
 }
