@@ -1,7 +1,7 @@
 // The two jobs that are done on a single code: repairing it, and completing it.
 import ./alphabet { Alphabet, is_separator }
 import ./scheme { Scheme }
-import ./search { Slot, readings }
+import ./search { Slot, are_all_different, is_reading, readings }
 
 pub data BadBrackets {}
 
@@ -42,6 +42,22 @@ pub type Repair =
 // Repairs a code if exactly one reading fits, and otherwise lists up to `limit` readings.
 pub fn repair(scheme: Scheme, pattern: [Slot], limit: Int) -> Repair {
   require pattern.size == scheme.length, limit >= 1
+  claim match result {
+    :repaired(only) => every code: List<Int> { is_reading(scheme, pattern, code) == (code == only) }
+    :no_reading => every code: List<Int> { not is_reading(scheme, pattern, code) }
+    :ambiguous(listed) => 2 <= listed.size <= limit
+      and are_all_different(listed)
+      and every code: List<Int> { is_reading(scheme, pattern, code) == listed.has(code) }
+    :too_many(listed) => listed.size == limit
+      and are_all_different(listed)
+      and every code in listed { is_reading(scheme, pattern, code) }
+      and any code: List<Int> { is_reading(scheme, pattern, code) and not listed.has(code) }
+  }
+
+  // If what's legible is right, nobody is given a code other than the one that was printed.
+  claim every printed: List<Int> {
+    if is_reading(scheme, pattern, printed) and result is :repaired(code) { code == printed }
+  }
 
   // Asking for one more shows whether the list is whole, even if the limit is 1.
   found = readings(scheme, pattern, limit + 1)
@@ -56,6 +72,12 @@ pub fn repair(scheme: Scheme, pattern: [Slot], limit: Int) -> Repair {
 // first code in the alphabet's order if several can.
 pub fn complete(scheme: Scheme, body: [Int]) -> List<Int>? {
   require body.size == scheme.body_length()
+  claim if result is some(code) { scheme.is_valid(code) and code[..body.size] == body }
+  claim if result is none {
+    every code: List<Int> {
+      if scheme.is_valid(code) { code[..body.size] != body }
+    }
+  }
 
   pattern = List.filled_by(scheme.length, at => {
     if at < body.size { Slot.known(body[at]) } else { Slot.unknown }

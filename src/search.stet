@@ -1,7 +1,10 @@
 // Finds the valid codes that fit a pattern. Completing a body, solving for a smudge and finding two
 // codes that show a weakness all come down to this.
-import ./divisors { suffix_divisors }
-import ./scheme { Check, Scheme }
+part proofs/search
+
+import ./divisors { divide_suffixes, suffix_divisors }
+import ./proofs/multiples
+import ./scheme { Check, Scheme, weighted_sum }
 
 // What's known about one character of a code.
 pub type Slot = known(Int) | one_of(List<Int>) | unknown
@@ -14,9 +17,29 @@ pub fn Slot.allows(self, value: Int) -> Bool {
   }
 }
 
+// A reading is a valid code that agrees with all that's known about each character.
+pub spec fn is_reading(scheme: Scheme, pattern: [Slot], code: [Int]) -> Bool {
+  scheme.is_valid(code)
+    and code.size == pattern.size
+    and every at, value in code { pattern[at].allows(value) }
+}
+
+pub spec fn are_all_different(codes: [List<Int>]) -> Bool {
+  every later in 0..codes.size {
+    every earlier in 0..later { codes[earlier] != codes[later] }
+  }
+}
+
 // Returns the valid codes that fit the pattern, in the alphabet's order, stopping at `limit`.
 pub fn readings(scheme: Scheme, pattern: [Slot], limit: Int) -> List<List<Int>> {
   require pattern.size == scheme.length, limit >= 1
+  claim result.size <= limit, are_all_different(result)
+  claim every code in result { is_reading(scheme, pattern, code) }
+  claim if result.size < limit {
+    every code: List<Int> {
+      if is_reading(scheme, pattern, code) { result.has(code) }
+    }
+  }
 
   puzzle = Puzzle {
     scheme,
@@ -46,6 +69,7 @@ fn Progress.after(self, scheme: Scheme, value: Int) -> Progress {
 
 fn add_term(check: Check, remainder: Int, at: Size, value: Int) -> Int {
   require at < check.weights.size
+  claim result == remainder_after(check, remainder, at, value)
 
   (remainder + check.weights[at] * value).floor_mod(check.modulus)
 }
@@ -60,6 +84,11 @@ type Puzzle {
 // The rest of a code can only add multiples of what its weights have in common with the modulus. At
 // the end of the code, that's the modulus itself.
 fn Puzzle.rules_out(self, progress: Progress) -> Bool {
+  proved require @is_consistent(), progress.at <= @scheme.length
+  claim if result { not @can_finish(progress) } by {
+    finishing_needs_multiples(self, progress.at, progress.first, progress.last)
+  }
+
   progress.first % @first_divisors[progress.at] != 0
     or progress.last % @last_divisors[progress.at] != 0
 }
@@ -75,15 +104,52 @@ type Search {
 
 // Adds the readings that begin with `prefix`, whose progress is given.
 fn Search.extend(edit self, puzzle: Puzzle, progress: Progress) {
-  if progress.at == puzzle.scheme.length { return @found.push(@prefix) }
-  if @dead_ends.has(progress) { return }
+  proved require puzzle.is_consistent(), puzzle.has_progress(@prefix, progress), @is_sound(puzzle)
+  proved require @found.size < @limit, every code in @found { not begins(code, @prefix) }
+  proved require if progress.at == puzzle.scheme.length {
+    progress.first == 0 and progress.last == 0
+  }
+
+  claim @is_sound(puzzle), @prefix == old @prefix, @limit == old @limit
+  claim extends(old @found, @found, @prefix), @found.size <= @limit
+  claim if puzzle.can_finish(progress) { @found.size > (old @found).size }
+  claim if @found.size < @limit { puzzle.covers(@found, @prefix) }
+
+  if progress.at == puzzle.scheme.length {
+    proof whole_prefix_is_reading(puzzle, @prefix, progress)
+    return @found.push(@prefix)
+  }
+
+  if @dead_ends.has(progress) {
+    proof dead_end_has_no_readings(puzzle, @prefix, progress)
+    return
+  }
 
   found_before = @found.size
   for value in 0..puzzle.scheme.alphabet.size() {
+    invariant @is_sound(puzzle), @prefix == old @prefix, @limit == old @limit
+    invariant extends(old @found, @found, @prefix), @found.size < @limit
+    invariant every code in @found {
+      if begins(code, @prefix) { code[progress.at] < value }
+    }
+
+    invariant puzzle.covers_below(@found, @prefix, value)
+    invariant if @found.size == found_before {
+      every tried in 0..value {
+        not can_go_on(
+          puzzle.scheme, puzzle.pattern, progress.at, progress.first, progress.last, tried,
+        )
+      }
+    }
+
     if not puzzle.pattern[progress.at].allows(value) { continue }
 
     next = progress.after(puzzle.scheme, value)
-    if puzzle.rules_out(next) { continue }
+    proof progress_follows(puzzle, @prefix, progress, value, next)
+    if puzzle.rules_out(next) {
+      proof dead_end_has_no_readings(puzzle, @prefix + [value], next)
+      continue
+    }
 
     @prefix.push(value)
     @extend(puzzle, next)
