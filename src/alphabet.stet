@@ -3,6 +3,7 @@
 import unicode
 
 pub type Alphabet { symbols: List<Char>, ignores_case: Bool }
+  where symbols.size <= 0x110000  // There are no more characters than that.
 
 pub type AlphabetError = too_few | repeated(Char) | unusable(Char) | bad_range(Text)
 

@@ -1,6 +1,7 @@
 // What common divisors say about a check. A shift changes a weighted sum by the same amount in
 // every code, so whether a check is blind to it doesn't depend on the code's other characters.
 import ./mistakes { Kind, Place, Shift }
+import ./proofs/multiples
 import ./scheme { Check, Scheme }
 
 // Returns the number whose multiples, and no others, leave no remainder when they're multiplied by
@@ -18,10 +19,35 @@ pub fn factor_at(check: Check, place: Place, echo: Int) -> Int {
   check.weights[place.first] + echo * check.weights[place.second]
 }
 
+// No check notices this shift at this place.
+pub spec fn goes_unnoticed(scheme: Scheme, place: Place, first: Int, second: Int) -> Bool {
+  place.second < scheme.length and every check in scheme.checks {
+    (check.weights[place.first] * first + check.weights[place.second] * second) % check.modulus == 0
+  }
+}
+
+// The shift raises the first value, stays within the alphabet, and has this echo.
+pub spec fn has_shape(scheme: Scheme, echo: Int?, shift: Shift) -> Bool {
+  size = scheme.alphabet.size()
+  0 < shift.first < size
+    and if echo is some(times) {
+      shift.second == times * shift.first
+    } else {
+      shift.second != 0 and -size < shift.second < size
+    }
+}
+
+pub spec fn is_blind_shift(scheme: Scheme, echo: Int?, place: Place, shift: Shift) -> Bool {
+  has_shape(scheme, echo, shift) and goes_unnoticed(scheme, place, shift.first, shift.second)
+}
+
 // Lists the shifts of this kind that no check notices at this place. Undoing a shift goes unnoticed
 // too, so this lists only the direction that raises the first value.
 pub fn blind_shifts(scheme: Scheme, kind: Kind, place: Place) -> List<Shift> {
   require place.second < scheme.length
+  claim every shift: Shift {
+    result.has(shift) == is_blind_shift(scheme, kind.echo, place, shift)
+  }
 
   if kind.echo is some(echo) {
     blind_echoed_shifts(scheme, place, echo)
@@ -31,11 +57,27 @@ pub fn blind_shifts(scheme: Scheme, kind: Kind, place: Place) -> List<Shift> {
 }
 
 fn blind_echoed_shifts(scheme: Scheme, place: Place, echo: Int) -> List<Shift> {
-  require place.second < scheme.length
+  require place.second < scheme.length, -1 <= echo <= 1
+  claim every shift: Shift {
+    result.has(shift) == is_blind_shift(scheme, echo, place, shift)
+  }
 
   steps = scheme.checks.map(check => blind_step(factor_at(check, place, echo), check.modulus))
   var shifts = List<Shift>()
   for first in 1..scheme.alphabet.size() {
+    invariant every shift: Shift {
+      shifts.has(shift) == (shift.first < first and is_blind_shift(scheme, echo, place, shift))
+    }
+
+    prove every at, check in scheme.checks {
+      (first % steps[at] == 0)
+        == ((check.weights[place.first] * first + check.weights[place.second] * (echo * first))
+            % check.modulus
+          == 0)
+    } by {
+      multiples.product_vanishes(factor_at(check, place, echo), check.modulus, first)
+    }
+
     if steps.all(step => first % step == 0) { shifts.push(Shift { first, second: echo * first }) }
   }
 
@@ -45,11 +87,23 @@ fn blind_echoed_shifts(scheme: Scheme, place: Place, echo: Int) -> List<Shift> {
 // With two independent moves there's no single factor, so each pair of moves is tried.
 fn blind_unrelated_shifts(scheme: Scheme, place: Place) -> List<Shift> {
   require place.second < scheme.length
+  claim every shift: Shift {
+    result.has(shift) == is_blind_shift(scheme, none, place, shift)
+  }
 
   size = scheme.alphabet.size()
   var shifts = List<Shift>()
   for first in 1..size {
+    invariant every other: Shift {
+      shifts.has(other) == (other.first < first and is_blind_shift(scheme, none, place, other))
+    }
+
     for second in 1 - size..size {
+      invariant every other: Shift {
+        is_done = other.first < first or (other.first == first and other.second < second)
+        shifts.has(other) == (is_done and is_blind_shift(scheme, none, place, other))
+      }
+
       shift = Shift { first, second }
       if second != 0 and is_blind(scheme, place, shift) { shifts.push(shift) }
     }
@@ -60,6 +114,7 @@ fn blind_unrelated_shifts(scheme: Scheme, place: Place) -> List<Shift> {
 
 fn is_blind(scheme: Scheme, place: Place, shift: Shift) -> Bool {
   require place.second < scheme.length
+  claim result == goes_unnoticed(scheme, place, shift.first, shift.second)
 
   scheme.checks.all(check => {
     change = check.weights[place.first] * shift.first + check.weights[place.second] * shift.second

@@ -31,3 +31,44 @@ pub fn LookAlikes.confuses(self, a: Int, b: Int) -> Bool {
 pub fn Kind.can_happen_at(self, place: Place) -> Bool {
   if @gap is some(gap) { place.second - place.first == gap } else { place.first < place.second }
 }
+
+// What it means to type `typed` for `meant` by one mistake of this kind. The audit is proved
+// against this, so it uses none of the columns or functions above.
+pub spec fn is_mistake(
+  kind: Kind,
+  look_alikes: LookAlikes,
+  place: Place,
+  meant: [Int],
+  typed: [Int],
+) -> Bool {
+  if not differ_only_at(place, meant, typed) { return false }
+
+  (i, j) = (place.first, place.second)
+  is_exchange = typed[i] == meant[j] and typed[j] == meant[i]
+  is_twin = meant[i] == meant[j] and typed[i] == typed[j]
+  is_look_alike = any group in look_alikes.groups { group.has(meant[i]) and group.has(typed[i]) }
+  typed[i] != meant[i] and match kind {
+    :single => j == i
+    :look_alike => j == i and is_look_alike
+    :swap => j == i + 1 and is_exchange
+    :jump_swap => j == i + 2 and is_exchange
+    :any_swap => j > i and is_exchange
+    :twin => j == i + 1 and is_twin
+    :jump_twin => j == i + 2 and is_twin
+    :double => j > i and typed[j] != meant[j]
+  }
+}
+
+pub spec fn differ_only_at(place: Place, meant: [Int], typed: [Int]) -> Bool {
+  place.second < meant.size == typed.size and every at in 0..meant.size {
+    at == place.first or at == place.second or typed[at] == meant[at]
+  }
+}
+
+// `typed` is `meant` with this shift at this place.
+pub spec fn is_shifted(place: Place, shift: Shift, meant: [Int], typed: [Int]) -> Bool {
+  differ_only_at(place, meant, typed)
+    and shift.first == typed[place.first] - meant[place.first]
+    and shift.second
+      == if place.first == place.second { 0 } else { typed[place.second] - meant[place.second] }
+}
