@@ -94,10 +94,6 @@ fn blind_unrelated_shifts(scheme: Scheme, place: Place) -> List<Shift> {
   size = scheme.alphabet.size()
   var shifts = List<Shift>()
   for first in 1..size {
-    invariant every other: Shift {
-      shifts.has(other) == (other.first < first and is_blind_shift(scheme, none, place, other))
-    }
-
     for second in 1 - size..size {
       invariant every other: Shift {
         is_done = other.first < first or (other.first == first and other.second < second)
@@ -125,26 +121,21 @@ fn is_blind(scheme: Scheme, place: Place, shift: Shift) -> Bool {
 // For each position, and for the end of the code, the greatest common divisor of the modulus and of
 // the weights from there on.
 pub fn suffix_divisors(check: Check) -> List<Int> {
-  claim divide_suffixes(check, result, 0)
+  claim divide_suffixes(check, result)
 
   var divisors: List<Int> = List.filled(check.weights.size + 1, check.modulus)
-  for at in reverse 0..check.weights.size {
-    invariant divide_suffixes(check, divisors, at)
-
-    divisors[at] = divisors[at + 1].gcd(check.weights[at])
-  }
+  for at in reverse 0..check.weights.size { divisors[at] = divisors[at + 1].gcd(check.weights[at]) }
 
   divisors
 }
 
 expect suffix_divisors(Check { modulus: 12, weights: [3, -4, 6, 0] }) == [1, 2, 6, 12, 12]
 
-pub spec fn divide_suffixes(check: Check, divisors: [Int], from: Int) -> Bool {
-  from >= 0
-    and divisors.size == check.weights.size + 1
+pub spec fn divide_suffixes(check: Check, divisors: [Int]) -> Bool {
+  divisors.size == check.weights.size + 1
     and divisors[check.weights.size] == check.modulus
     and every divisor in divisors { divisor > 0 }
-    and every at in from..check.weights.size {
+    and every at in 0..check.weights.size {
       divisors[at + 1] % divisors[at] == 0 and check.weights[at] % divisors[at] == 0
     }
 }

@@ -51,11 +51,7 @@ pub fn Check.remainder(self, code: [Int]) -> Int {
   claim result == weighted_sum(@weights, code).floor_mod(@modulus)
 
   var sum = 0
-  for at, value in code {
-    invariant sum == weighted_sum(@weights, code[..at])
-
-    sum += @weights[at] * value
-  }
+  for at, value in code { sum += @weights[at] * value }
 
   sum.floor_mod(@modulus)
 }

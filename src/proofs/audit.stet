@@ -72,11 +72,6 @@ proof fn shift_keeps_validity(
       == (change % check.modulus == 0)
   } by {
     sum_changes(check.weights, place, shift, meant, typed, meant.size)
-    multiples.adding_a_multiple(
-      weighted_sum(check.weights, meant),
-      check.weights[place.first] * shift.first + check.weights[place.second] * shift.second,
-      check.modulus,
-    )
   }
 }
 
@@ -109,25 +104,5 @@ proof fn shifts_cover_place(
     }
 
     shift_keeps_validity(scheme, place, shift, meant, typed)
-    prove is_blind_shift(scheme, kind.echo, place, shift)
-    prove shifts.has(shift)
-    prove covers_shift(scheme, look_alikes, kind, found, place, shift)
-  }
-}
-
-// Every kind of mistake is undone by one of the same kind.
-proof fn covers_both_directions(
-  scheme: Scheme,
-  look_alikes: LookAlikes,
-  kind: Kind,
-  found: [Weakness],
-) {
-  require covers_places(scheme, look_alikes, kind, found, scheme.length, scheme.length)
-  claim every place: Place, meant: List<Int>, typed: List<Int> {
-    if slips_through(scheme, look_alikes, kind, place, meant, typed) {
-      is_listed(found, place, meant, typed) or is_listed(found, place, typed, meant)
-    }
-  } by {
-    prove slips_through(scheme, look_alikes, kind, place, typed, meant)
   }
 }

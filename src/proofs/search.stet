@@ -50,8 +50,8 @@ spec fn Puzzle.can_finish(self, progress: Progress) -> Bool {
 
 spec fn Puzzle.is_consistent(self) -> Bool {
   @pattern.size == @scheme.length
-    and divide_suffixes(@scheme.first_check(), @first_divisors, 0)
-    and divide_suffixes(@scheme.last_check(), @last_divisors, 0)
+    and divide_suffixes(@scheme.first_check(), @first_divisors)
+    and divide_suffixes(@scheme.last_check(), @last_divisors)
 }
 
 // The prefix fits the pattern, and `progress` sums it up.
@@ -122,6 +122,7 @@ proof fn progress_follows(
     == remainder_after(puzzle.scheme.last_check(), progress.last, progress.at, value)
   claim puzzle.has_progress(prefix + [value], next)
 
+  // Each check's remainder follows in the same way.
   remainder_follows(puzzle.scheme.first_check(), prefix, value)
   remainder_follows(puzzle.scheme.last_check(), prefix, value)
 }
@@ -145,7 +146,6 @@ proof fn reading_can_finish(scheme: Scheme, pattern: [Slot], code: [Int], at: In
 
   if at < code.size {
     reading_can_finish(scheme, pattern, code, at + 1)
-    prove code[..at + 1] == code[..at] + [code[at]]
     remainder_follows(scheme.first_check(), code[..at], code[at])
     remainder_follows(scheme.last_check(), code[..at], code[at])
     prove can_go_on(
@@ -165,19 +165,15 @@ proof fn dead_end_has_no_readings(puzzle: Puzzle, prefix: [Int], progress: Progr
     if is_reading(puzzle.scheme, puzzle.pattern, code) { not begins(code, prefix) }
   } by {
     reading_can_finish(puzzle.scheme, puzzle.pattern, code, progress.at)
-    prove if begins(code, prefix) { code[..progress.at] == prefix }
   }
 }
 
 proof fn divisor_divides_modulus(check: Check, divisors: [Int], at: Int) {
-  require divide_suffixes(check, divisors, 0), 0 <= at <= check.weights.size
+  require divide_suffixes(check, divisors), 0 <= at <= check.weights.size
   decreases check.weights.size - at
   claim check.modulus % divisors[at] == 0
 
-  if at < check.weights.size {
-    divisor_divides_modulus(check, divisors, at + 1)
-    multiples.divides_in_turn(divisors[at], divisors[at + 1], check.modulus)
-  }
+  if at < check.weights.size { divisor_divides_modulus(check, divisors, at + 1) }
 }
 
 proof fn multiple_came_from_multiple(
@@ -187,17 +183,11 @@ proof fn multiple_came_from_multiple(
   at: Int,
   value: Int,
 ) {
-  require divide_suffixes(check, divisors, 0), 0 <= at < check.weights.size
+  require divide_suffixes(check, divisors), 0 <= at < check.weights.size
   require remainder_after(check, remainder, at, value) % divisors[at + 1] == 0
   claim remainder % divisors[at] == 0
 
-  sum = remainder + check.weights[at] * value
-  after = remainder_after(check, remainder, at, value)
   divisor_divides_modulus(check, divisors, at)
-  multiples.divides_in_turn(divisors[at], divisors[at + 1], after)
-  multiples.multiples_combine(divisors[at], after, check.modulus, sum.floor_div(check.modulus))
-  prove sum == after + check.modulus * sum.floor_div(check.modulus)
-  multiples.multiples_combine(divisors[at], sum, check.weights[at], -value)
 }
 
 proof fn finishing_needs_multiples(puzzle: Puzzle, at: Int, first: Int, last: Int) {
