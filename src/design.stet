@@ -1,7 +1,9 @@
 // Chooses moduli and weights. This is a greedy search that only proposes a scheme. What the scheme
 // catches is always decided by the audit.
+import random
 import ./alphabet { Alphabet }
 import ./audit { weaknesses }
+import ./codes { complete }
 import ./concerns { Concerns }
 import ./divisors { blind_step }
 import ./mistakes { Kind }
@@ -51,15 +53,22 @@ fn Brief.moduli(self) -> List<Modulus> {
   List.filled_by(size, extra => size + extra)
 }
 
-// Estimates the share of bodies that a designed scheme can complete. Each check character can make
-// up as many remainders as the alphabet has values.
-pub fn usable_share(scheme: Scheme) -> F64 {
-  var share = 1.0
-  for check in scheme.checks {
-    share *= F64(min(scheme.alphabet.size(), check.modulus)) / F64(check.modulus)
+const sample_size = 10_000
+
+// Returns none if a designed scheme can complete every body, and otherwise estimates the percentage
+// that it can. That's measured, since the sums of short codes are spread unevenly over the
+// remainders. The seed is fixed so that a design always gets the same report.
+pub fn usable_percent(scheme: Scheme) -> Int? {
+  size = scheme.alphabet.size()
+  if scheme.checks.all(check => check.modulus <= size) { return none }
+
+  var rng = random.new(0), usable = 0
+  for _ in 0..sample_size {
+    body = List.filled_by(scheme.body_length(), _ => rng.below(size))
+    if complete(scheme, body) is not none { usable += 1 }
   }
 
-  share
+  (usable * 100 + sample_size / 2) / sample_size
 }
 
 // A position's weight in each check. With only one check, the second is 0.

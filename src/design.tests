@@ -1,3 +1,5 @@
+import ./samples { valid_codes }
+
 fn brief_for(size: Size, length: Length, names: List<Text>, groups: List<Text> = []) -> Brief {
   alphabet = Alphabet.parse("0123456789ABCDEFGHIJKLMNOPQRSTUVWXYZ".first_bytes(size))
   Brief { alphabet, length, concerns: Concerns.parse(alphabet, names, groups) }
@@ -50,4 +52,18 @@ test "the shortest code has one check, and the largest modulus works" {
   expect design(brief_for(10, 2, ["all"])).checks.size == 1
   expect outcome(Brief { ..brief_for(10, 4, ["single"]), check_count: 2, modulus: 1_000_000_000 })
     == ([1_000_000_000, 1_000_000_000], [])
+}
+
+test "the share of bodies that can be completed is close to the true one" {
+  modulus = each(2, 6, 7, 11, 23, 97)
+  check_count = each(1, 2)
+  scheme = design(Brief { ..brief_for(6, 5, []), check_count, modulus })
+  usable = Set.of(valid_codes(scheme).map(code => copy code[..5 - check_count])).size
+  all = 6.pow(5 - check_count)
+  if usable_percent(scheme) is some(estimate) {
+    // The sample's error and the rounding come to under 2 points.
+    expect usable < all and (estimate * all - usable * 100).abs() < 2 * all
+  } else {
+    expect usable == all
+  }
 }

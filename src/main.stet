@@ -115,9 +115,8 @@ fn design_scheme(file: cli.File, options: DesignOptions) -> Answer {
   brief = read_brief(options) catch e { fail Refusal { message: "{e}" } }
   scheme = design.design(brief)
   save(file, SchemeFile { scheme, concerns: brief.concerns })
-  Console.print(
-    "{report.describe(scheme)}{report.describe_usable_share(design.usable_share(scheme))}\n"
-  )
+  usable = report.describe_usable(design.usable_percent(scheme))
+  Console.print("{report.describe(scheme)}{usable}\n")
   print_verdicts(scheme, brief.concerns, options.limit)
 }
 

@@ -20,10 +20,14 @@ pub fn describe(scheme: Scheme) -> Text {
   text
 }
 
-pub fn describe_usable_share(share: F64) -> Text {
-  if share == 1.0 { return "Every body can be completed." }
+pub fn describe_usable(percent: Int?) -> Text {
+  estimate = percent else return "Every body can be completed."
+  amount = match estimate {
+    0 => "Under 1%"
+    100 => "Over 99%"
+    else => "About {estimate}%"
+  }
 
-  amount = if share < 0.001 { "Under 0.1%" } else { "About {(share * 100.0).to_fixed(1)}%" }
   "{amount} of bodies can be completed. No check characters fit the rest."
 }
 
