@@ -80,10 +80,12 @@ data Candidate { column: Column, far_costs: List<Int> }
 
 // Chooses a column for each position, from right to left.
 fn propose(brief: Brief, check_count: CheckCount, modulus: Modulus) -> Scheme {
-  // Ties go to the column that makes one smudge solvable, and then two.
+  // Ties go to the column that makes one smudge solvable, then two, and then to the one that
+  // catches the kinds that nobody asked for.
   var priorities = copy brief.concerns.kinds
   priorities.push_unique(:single)
   priorities.push_unique(:double)
+  for kind in Kind.all { priorities.push_unique(kind) }
 
   scorer = Scorer { size: brief.alphabet.size(), modulus, look_alikes: look_alike_shifts(brief) }
   var candidates = columns_to_try(check_count, modulus).map(column => {

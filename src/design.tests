@@ -1,3 +1,4 @@
+import ./mistakes { LookAlikes }
 import ./samples { valid_codes }
 
 fn brief_for(size: Size, length: Length, names: List<Text>, groups: List<Text> = []) -> Brief {
@@ -27,6 +28,12 @@ test "a second check is added only when one can't do" {
   expect outcome(brief_for(10, 11, ["single", "any-swap"])) == ([13], [])
   expect outcome(brief_for(10, 12, ["all"])) == ([11, 11], [])
   expect outcome(brief_for(32, 12, ["all"])) == ([37, 37], [])
+}
+
+test "other kinds are caught too where that costs nothing" {
+  scheme = design(brief_for(36, 12, ["single", "swap"]))
+  kind = each(Kind.jump_swap, Kind.any_swap, Kind.twin, Kind.jump_twin)
+  expect weaknesses(scheme, LookAlikes { groups: [] }, kind, 1).is_empty()
 }
 
 test "two checks catch nearby mistakes with an even modulus" {

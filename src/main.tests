@@ -177,7 +177,7 @@ test "a designed scheme is saved, and the other commands use it" with scenarios 
   heading = """
     Alphabet: 0123456789ABCDEFGHIJKLMNOPQRSTUVWXYZ
     Length: 8, with 1 check character at the end
-    Modulus 37, weights 2 1 2 1 2 1 2 1
+    Modulus 37, weights 8 7 6 5 4 3 2 1
 
     """
   share = "About 97% of bodies can be completed. No check characters fit the rest.\n"
@@ -193,10 +193,10 @@ test "a designed scheme is saved, and the other commands use it" with scenarios 
       == yes(heading + share + verdicts)
     expect run_command("audit caps") == yes(heading + verdicts)
 
-    // 2 * 1 + 11 + 24 = 37, and O stands for 24.
-    expect run_command("complete caps 1b00000") == yes("1B00000O\n")
-    expect run_command("check caps 1800000O").exit_code == 1
-    expect run_command("repair caps 1?00-000o") == yes("1B00000O\n")
+    // 8 * 1 + 7 * 11 + 26 = 3 * 37, where B stands for 11 and Q for 26.
+    expect run_command("complete caps 1b00000") == yes("1B00000Q\n")
+    expect run_command("check caps 1800000Q").exit_code == 1
+    expect run_command("repair caps 1?00-000q") == yes("1B00000Q\n")
   })
 }
 
