@@ -98,6 +98,12 @@ fn main() -> u8 {
     return 2
   }
 
+  // Otherwise a full disk could pass for the exit code of 1 that skipped bodies give.
+  if Stdout.flush() is :failed(_) {
+    warn("the output couldn't all be written")
+    return 2
+  }
+
   answer.exit_code
 }
 
