@@ -180,7 +180,7 @@ test "a designed scheme is saved, and the other commands use it" with scenarios 
     Modulus 37, weights 8 7 6 5 4 3 2 1
 
     """
-  share = "About 97% of bodies can be completed. No check characters fit the rest.\n"
+  share = "About 97% of random bodies can be completed. No check characters fit the rest.\n"
   verdicts = """
 
     single (one wrong character): caught

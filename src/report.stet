@@ -28,7 +28,7 @@ pub fn describe_usable(percent: Int?) -> Text {
     else => "About {estimate}%"
   }
 
-  "{amount} of bodies can be completed. No check characters fit the rest."
+  "{amount} of random bodies can be completed. No check characters fit the rest."
 }
 
 // Gives the verdict on one kind of mistake, and lists up to `limit` of its weaknesses.
