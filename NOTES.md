@@ -14,3 +14,25 @@
    without saying so.
 5. A completed code is valid, and begins with the body that I gave.
 6. A scheme that's been saved is never overwritten, since printed codes depend on it.
+
+## Other rules that a user would notice
+- An alphabet has at least two visible characters, none twice, and no space, `-`, `,`, `?`, `[` or `]`.
+- Spaces and hyphens in a code are ignored, and so are blank lines of input. Case is ignored unless
+  the alphabet has both capitals and small letters.
+- Inside `[…]` and in a group of look-alikes, a hyphen is refused, since it might be meant as a range.
+- Look-alikes have to be in the alphabet. Any other character is always refused when it's typed.
+- Giving look-alikes adds `look-alike` as the last kind. Asking for that kind without any is refused.
+- A scheme's file keeps its `mistakes` and `look_alikes`, which `audit` uses unless it's given others.
+  An unknown field is refused.
+- Left to itself, `design` tries moduli from the alphabet's size to just under twice that. It breaks
+  ties in favor of kinds that weren't listed, and the same request always gives the same scheme.
+- A design that misses a kind is still saved, and exits with 1.
+- A valid code is any that passes the checks, printed or not. With a modulus below the alphabet's
+  size, several share a body, and `complete` gives the first in the alphabet's order.
+- `repair` of a valid code with no smudges prints that code. It never changes a legible character.
+- Lists of weaknesses and of readings stop at 20 unless `--limit` says otherwise.
+- A code has at most 1,000 characters, and a modulus or a weight is at most a billion in size, which
+  keeps the search on the stack and sums within 64 bits.
+- Time and memory grow with the product of the moduli. Ordinary schemes take under a second, and
+  designing 1,000 characters against every kind takes about 45 s. Examining `double` with a modulus
+  in the millions, or with thousands of characters in the alphabet, can take many minutes or more.
