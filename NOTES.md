@@ -18,7 +18,8 @@
 ## Other rules that a user would notice
 - An alphabet has at least two visible characters, none twice, and no space, `-`, `,`, `?`, `[` or `]`.
 - Spaces and hyphens in a code are ignored, and so are blank lines of input. Case is ignored unless
-  the alphabet has both capitals and small letters.
+  the alphabet has both capitals and small letters. A letter that's the other case of two of its
+  characters, as Σ is of σ and ς, is refused and not guessed.
 - Inside `[…]` and in a group of look-alikes, a hyphen is refused, since it might be meant as a range.
 - Look-alikes have to be in the alphabet. Any other character is always refused when it's typed.
 - Giving look-alikes adds `look-alike` as the last kind. Asking for that kind without any is refused.

@@ -2,7 +2,7 @@
 // from 0, and the rest of the program works only with those values.
 import unicode
 
-pub type Alphabet { symbols: List<Char>, ignores_case: Bool }
+pub type Alphabet { symbols: List<Char>, letters: List<Char>, ignores_case: Bool }
   where symbols.size <= 0x110000  // There are no more characters than that.
 
 pub type AlphabetError = too_few | repeated(Char) | unusable(Char) | bad_range(Text)
@@ -39,7 +39,7 @@ pub fn Alphabet.parse(text: Str) -> Alphabet {
 
   // Where case tells characters apart, to ignore it would be to guess.
   has_both_cases = symbols.any(unicode.is_upper) and symbols.any(unicode.is_lower)
-  Alphabet { symbols, ignores_case: not has_both_cases }
+  Alphabet { symbols, letters: symbols.map(letter_of), ignores_case: not has_both_cases }
 }
 
 fn expand_ranges(written: [Char]) -> List<Char> {
@@ -69,8 +69,19 @@ pub fn Alphabet.value_of(self, symbol: Char) -> Int {
   if @symbols.find(symbol) is some(value) { return value }
   if not @ignores_case { fail Foreign { symbol } }
 
-  folded = unicode.fold_char(symbol)
-  @symbols.find_where(known => unicode.fold_char(known) == folded) else fail Foreign { symbol }
+  // Σ is the capital of both σ and ς, and I of both i and ı. If the alphabet has both, to choose
+  // one would be to guess.
+  letter = letter_of(symbol)
+  value = @letters.find(letter) else fail Foreign { symbol }
+  if @letters[value + 1..].has(letter) { fail Foreign { symbol } }
+  if unicode.fold_char(@symbols[value]) != unicode.fold_char(symbol) { fail Foreign { symbol } }
+
+  value
+}
+
+// This is the same for characters that differ only in case, in any language.
+fn letter_of(symbol: Char) -> Char {
+  unicode.fold_char(unicode.lower_char(unicode.upper_char(symbol)))
 }
 
 // Returns the values of a code as someone typed it.

@@ -35,3 +35,33 @@ test "what's spelled reads back" (bytes: List<u8>) {
   values = bytes.map(byte => Int(byte) % alphabet.size())
   expect alphabet.read(alphabet.spell(values)) == values
 }
+
+test "a letter whose other case belongs to two characters isn't guessed" {
+  greek = Alphabet.parse("α-ω")  // This has both ς and σ.
+  expect greek.read("ΑςσΩ") == [0, 17, 18, 24]
+  expect greek.read("Σ") fails Foreign { symbol: 'Σ' }
+  expect Alphabet.parse("α-ρσ-ω").read("Σ") == [17]
+  expect Alphabet.parse("a-zı").read("I") fails Foreign { symbol: 'I' }
+  expect Alphabet.parse("A-Zİ").read("i") fails Foreign { symbol: 'i' }
+  expect Alphabet.parse("A-Z").read("ı") fails Foreign { symbol: 'ı' }
+}
+
+test "no letter in Unicode is taken for another when it's typed in the other case" {
+  is_small = each(true, false)
+  other_case = List.filled_by(0x20000, point => point).filter_map(point => {
+    symbol = try Char.of(u32(point))
+    other = if is_small { unicode.upper_char(symbol) } else { unicode.lower_char(symbol) }
+    has_case = if is_small { unicode.is_lower(symbol) } else { unicode.is_upper(symbol) }
+    if has_case and other != symbol and is_visible(symbol) { (symbol, other) } else { none }
+  })
+
+  alphabet = Alphabet.parse(other_case.map(((symbol, _)) => "{symbol}").join(""))
+  var read_count = 0
+  for value, (_, typed) in other_case {
+    found = alphabet.value_of(typed) catch _ { continue }
+    expect found == value
+    read_count += 1
+  }
+
+  expect read_count > 1300
+}

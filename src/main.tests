@@ -91,6 +91,16 @@ test "repair answers only when one reading fits" with scenarios {
   })
 }
 
+test "a code that's typed in capitals isn't repaired to another" with scenarios {
+  with_tool(() => {
+    write_file("greek", `{"alphabet": "α-ω", "checks": [{"modulus": 25, "weights": [6,3,4,2,1]}]}`)
+    expect run_command("repair greek Ασ?ΓΞ") == yes("ασβγξ\n")
+
+    // Taking Σ for ς would give αςιγξ.
+    expect run_command("repair greek ΑΣ?ΓΞ") == refused("ΑΣ?ΓΞ: 'Σ' isn't in the alphabet")
+  })
+}
+
 test "repair refuses what isn't a pattern" with scenarios {
   with_tool(() => {
     expect run_command("repair isbn 03?") == refused("03?: it has 3 characters instead of 10")
