@@ -17,6 +17,7 @@
 
 ## Other rules that a user would notice
 - An alphabet has at least two visible characters, none twice, and no space, `-`, `,`, `?`, `[` or `]`.
+  Nor can it have U+FFFD, which is what input that isn't UTF-8 is read as.
 - Spaces and hyphens in a code are ignored, and so are blank lines of input. Case is ignored unless
   the alphabet has both capitals and small letters. A letter that's the other case of two of its
   characters, as Σ is of σ and ς, is refused and not guessed.

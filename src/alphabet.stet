@@ -103,8 +103,10 @@ pub fn Alphabet.spell(self, values: [Int]) -> Text {
 // People break a code into groups with these, and they mean nothing.
 pub fn is_separator(symbol: Char) -> Bool { symbol == '-' or symbol.is_space() }
 
-// These mark smudges, or separate the items of a list.
-fn is_reserved(symbol: Char) -> Bool { is_separator(symbol) or symbol is '?' | '[' | ']' | ',' }
+// These mark smudges, separate the items of a list, or stand for input that isn't UTF-8.
+fn is_reserved(symbol: Char) -> Bool {
+  is_separator(symbol) or symbol is '?' | '[' | ']' | ',' | '\u{fffd}'
+}
 
 fn is_visible(symbol: Char) -> Bool {
   unicode.is_printable(symbol)

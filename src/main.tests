@@ -135,6 +135,18 @@ test "complete reports each body that it skips, and goes on" with scenarios {
   })
 }
 
+test "input that isn't UTF-8 is never taken for a character" with scenarios {
+  with_tool(() => {
+    garbled = concat(["03064061", [0xff]])
+    expect run_command("complete isbn", input: garbled) == CommandResult {
+      exit_code: 1,
+      stderr: "prizecode: skipped 03064061\u{fffd}: '\u{fffd}' isn't in the alphabet\n",
+    }
+
+    expect_bad_scheme(isbn.replace("0-9", "0-9\u{fffd}"), "'\u{fffd}' can't be in an alphabet")
+  })
+}
+
 test "audit finds the known weakness of grocery codes" with scenarios {
   with_tool(() => {
     expect run_command("audit ean --limit 2") == no("""
