@@ -4,6 +4,9 @@ import unicode
 
 pub type Alphabet { symbols: List<Char>, letters: List<Char>, ignores_case: Bool }
   where symbols.size <= 0x110000  // There are no more characters than that.
+  claim every at, symbol in @symbols { not is_reserved(symbol) and not @symbols[..at].has(symbol) }
+  claim @letters.size == @symbols.size,
+    every at, symbol in @symbols { @letters[at] == letter_of(symbol) }
 
 pub type AlphabetError = too_few | repeated(Char) | unusable(Char) | bad_range(Text)
 
@@ -31,7 +34,12 @@ pub fn Alphabet.parse(text: Str) -> Alphabet {
   if symbols.size < 2 { fail AlphabetError.too_few }
 
   var seen = Set<Char>()
-  for symbol in symbols {
+  for at, symbol in symbols {
+    invariant every other: Char { seen.has(other) == symbols[..at].has(other) }
+    invariant every done in 0..at {
+      not is_reserved(symbols[done]) and not symbols[..done].has(symbols[done])
+    }
+
     if is_reserved(symbol) or not is_visible(symbol) { fail AlphabetError.unusable(symbol) }
     if seen.has(symbol) { fail AlphabetError.repeated(symbol) }
     seen.add(symbol)
@@ -65,7 +73,37 @@ pub fn Alphabet.size(self) -> Size { @symbols.size }
 
 pub fn Alphabet.text(self) -> Text { @spell(List.filled_by(@size(), value => value)) }
 
+// A character stands for its own position. If case is ignored, one that isn't in the alphabet
+// stands for the position of its other case, provided that there's only one.
+pub spec fn Alphabet.stands_for(self, symbol: Char, value: Int) -> Bool {
+  if not (0 <= value < @size()) { return false }
+  if @symbols.has(symbol) { return @symbols[value] == symbol }
+
+  @ignores_case
+    and unicode.fold_char(@symbols[value]) == unicode.fold_char(symbol)
+    and every at, known in @symbols { (letter_of(known) == letter_of(symbol)) == (at == value) }
+}
+
+// Apart from separators, `typed` has one character for each value, which stands for it.
+pub spec fn Alphabet.reads_as(self, typed: Str, values: [Int]) -> Bool {
+  symbols = without_separators(typed.chars.remaining())
+  symbols.size == values.size and every at, value in values { @stands_for(symbols[at], value) }
+}
+
+// `text` is the alphabet's own character for each value, and nothing else.
+pub spec fn Alphabet.spells(self, text: Str, values: [Int]) -> Bool {
+  symbols = text.chars.remaining()
+  symbols.size == values.size
+    and every at, value in values { 0 <= value < @size() and symbols[at] == @symbols[value] }
+}
+
+spec fn without_separators(symbols: [Char]) -> [Char] {
+  symbols.filter(symbol => not is_separator(symbol))
+}
+
 pub fn Alphabet.value_of(self, symbol: Char) -> Int {
+  claim every value: Int { @stands_for(symbol, value) == (succeeds and result == value) }
+
   if @symbols.find(symbol) is some(value) { return value }
   if not @ignores_case { fail Foreign { symbol } }
 
@@ -86,8 +124,19 @@ fn letter_of(symbol: Char) -> Char {
 
 // Returns the values of a code as someone typed it.
 pub fn Alphabet.read(self, typed: Str) -> List<Int> {
+  claim if succeeds { @reads_as(typed, result) }
+  claim every values: List<Int> {
+    if @reads_as(typed, values) { succeeds and result == values }
+  }
+
   var values = List<Int>()
   for symbol in typed.chars {
+    spec all = without_separators(typed.chars.remaining())
+
+    invariant values.size <= all.size,
+      all[values.size..] == without_separators(_rest.chars.remaining())
+    invariant every at, value in values { @stands_for(all[at], value) }
+
     if not is_separator(symbol) { values.push(@value_of(symbol)) }
   }
 
@@ -95,8 +144,18 @@ pub fn Alphabet.read(self, typed: Str) -> List<Int> {
 }
 
 pub fn Alphabet.spell(self, values: [Int]) -> Text {
+  claim @spells(result, values)
+
+  // What's printed reads back as the same values.
+  claim @reads_as(result, values)
+
   var text = ""
-  for value in values { text.push_char(@symbols[value]) }
+  for at, value in values {
+    invariant @spells(text, values[..at])
+
+    text.push_char(@symbols[value])
+  }
+
   text
 }
 

@@ -36,6 +36,27 @@ test "what's spelled reads back" (bytes: List<u8>) {
   expect alphabet.read(alphabet.spell(values)) == values
 }
 
+test "what's spelled in any alphabet reads back, however it's grouped" (
+  drawn: List<Char>,
+  picks: List<(u16, Bool)>,
+) {
+  usable = drawn.filter(symbol => is_visible(symbol) and not is_reserved(symbol))
+  symbols = Set.of(usable + ['ß', '漢']).keys()
+  alphabet = Alphabet.parse(symbols.map(symbol => "{symbol}").join(""))
+  expect alphabet.symbols == symbols
+  expect Alphabet.parse(alphabet.text()) == alphabet
+
+  values = picks.map(((pick, _)) => Int(pick) % symbols.size)
+  expect alphabet.read(alphabet.spell(values)) == values
+
+  var grouped = ""
+  for at, (_, ends_group) in picks {
+    grouped.add("{symbols[values[at]]}{if ends_group { "-\u{a0}" } else { "" }}")
+  }
+
+  expect alphabet.read(grouped) == values
+}
+
 test "a letter whose other case belongs to two characters isn't guessed" {
   greek = Alphabet.parse("α-ω")  // This has both ς and σ.
   expect greek.read("ΑςσΩ") == [0, 17, 18, 24]
