@@ -1,5 +1,5 @@
 import ./alphabet { Foreign }
-import ./samples { Digit, Sample, valid_codes }
+import ./samples { Digit, Sample, Stroke, valid_codes }
 
 test "a pattern has legible, smudged and doubtful characters" {
   expect parse_pattern(Alphabet.parse("0-9A-F"), "1?-[8b] [0]f")
@@ -10,6 +10,17 @@ test "brackets that don't hold plain choices are refused" {
   digits = Alphabet.parse("0-9")
   expect parse_pattern(digits, each("1[2", "1]2", "1[]2", "[1]]")) fails BadBrackets {}
   expect parse_pattern(digits, each("[0-9]", "[1[2]]", "[1?]", "1X")) fails Foreign { .. }
+}
+
+test "a smudged code that's typed in any way has the readings that fit it" (
+  sample: Sample,
+  pick: u16,
+  strokes: [Stroke; 5],
+) {
+  scheme = sample.scheme()
+  valid = valid_codes(scheme)
+  smudged = sample.smudge(valid[Int(pick) % valid.size], strokes)
+  expect readings(scheme, parse_pattern(scheme.alphabet, smudged.typed), 1000) == smudged.fitting
 }
 
 test "smudging a valid code never repairs it to another" (

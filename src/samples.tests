@@ -4,7 +4,23 @@ import ./scheme { Check, Scheme }
 
 pub type Digit = Int where 0 <= it <= 11
 
-pub data Sample { size: Digit, length: Digit, first: SampleCheck, second: SampleCheck? }
+// The characters that a sample's alphabet starts with, and another way to type each of them.
+pub table Script | symbols: Str | other_case: Str {
+  digits         | "01234"      | "01234"
+  capitals       | "QO8BZ"      | "qo8bz"
+  small          | "яéσ7k"      | "ЯÉΣ7K"
+  both_cases     | "aAbB1"      | "aAbB1"
+  signs          | `"\漢😀+`    | `"\漢😀+`
+}
+
+pub data Sample {
+  script: Script,
+  size: Digit,
+  length: Digit,
+  first: SampleCheck,
+  second: SampleCheck?,
+}
+
 pub data SampleCheck { modulus: Digit, weights: [Digit; 5] }
 
 // The modulus may be below, at or above the alphabet's size, and a weight may be negative.
@@ -14,8 +30,14 @@ pub fn Sample.scheme(self) -> Scheme {
   var checks: List<Check> = [@first.check(length)]
   if @second is some(second) { checks.push(second.check(length)) }
 
-  alphabet = Alphabet.parse("01234".first_bytes(size)) catch _ { panic("digits are an alphabet") }
+  symbols = @spell(List.filled_by(size, value => value))
+  alphabet = Alphabet.parse(symbols) catch _ { panic("each script is an alphabet") }
   Scheme { alphabet, length, checks }
+}
+
+// Spells a code without the program's help.
+pub fn Sample.spell(self, code: [Int]) -> Text {
+  code.map(value => "{@script.symbols.char_list()[value]}").join("")
 }
 
 fn SampleCheck.check(self, length: Size) -> Check {
@@ -34,4 +56,47 @@ pub fn valid_codes(scheme: Scheme) -> List<List<Int>> {
     for at, value in code { sum += check.weights[at] * value }
     sum % check.modulus == 0
   }))
+}
+
+// How a customer types one character of a code. Each number is taken modulo the alphabet's size.
+pub data Stroke { mark: Mark, is_other_case: Bool, gap: Gap }
+pub type Mark = right | wrong(Digit) | smudged | doubtful(Digit) | choices(Digit, List<Digit>)
+
+pub table Gap | written: Str {
+  nothing     | ""
+  hyphen      | "-"
+  space       | " "
+  wide_spaces | "\u{a0}\u{3000}"
+}
+
+// What a customer typed, and the valid codes that it could be.
+pub data Smudged { typed: Text, fitting: List<List<Int>> }
+
+pub fn Sample.smudge(self, printed: [Int], strokes: [Stroke]) -> Smudged {
+  scheme = @scheme()
+  size = scheme.alphabet.size()
+  var typed = "", fitting = valid_codes(scheme)
+  for at, value in printed {
+    Stroke { mark, is_other_case, gap } = strokes[at]
+    options: List<Int> = match mark {
+      :right => [value]
+      :wrong(other) => [other % size]
+      :smudged => List.filled_by(size, other => other)
+      :doubtful(other) => [other % size, value]
+      :choices(first, rest) => rest.map(other => other % size) + [first % size]
+    }
+
+    keys = (if is_other_case { @script.other_case } else { @script.symbols }).char_list()
+    written = options.map(option => "{keys[option]}").join("")
+    typed.add(match mark {
+      :right | :wrong(_) => written
+      :smudged => "?"
+      :doubtful(_) | :choices(_, _) => "[{written}]"
+    })
+
+    typed.add(gap.written)
+    fitting.retain(code => options.has(code[at]))
+  }
+
+  Smudged { typed, fitting }
 }

@@ -3,7 +3,8 @@ import ./samples { Sample }
 
 test "a scheme reads back as it was saved" (sample: Sample, kinds: List<Kind>) {
   scheme = sample.scheme()
-  concerns = Concerns.parse(scheme.alphabet, kinds.map(kind => "{kind.label}"), ["10"])
+  names = kinds.map(kind => "{kind.label}")
+  concerns = Concerns.parse(scheme.alphabet, names, [sample.spell([1, 0])])
   file = SchemeFile { scheme, concerns }
   expect decode(encode(file)) == file
 }
