@@ -84,6 +84,10 @@ pub spec fn Alphabet.stands_for(self, symbol: Char, value: Int) -> Bool {
     and every at, known in @symbols { (letter_of(known) == letter_of(symbol)) == (at == value) }
 }
 
+pub spec fn Alphabet.knows(self, symbol: Char) -> Bool {
+  any value in 0..@size() { @stands_for(symbol, value) }
+}
+
 // Apart from separators, `typed` has one character for each value, which stands for it.
 pub spec fn Alphabet.reads_as(self, typed: Str, values: [Int]) -> Bool {
   symbols = without_separators(typed.chars.remaining())

@@ -11,26 +11,91 @@ pub BadBrackets is Shown {
   }
 }
 
+// What it means for a code to agree with a damaged one, as that was typed.
+pub spec fn agrees(alphabet: Alphabet, typed: [Char], code: [Int]) -> Bool {
+  decreases typed.size
+
+  symbol = typed.first() else return code.is_empty()
+  if is_separator(symbol) { return agrees(alphabet, typed[1..], code) }
+
+  value = code.first() else return false
+  if symbol != '[' {
+    return (symbol == '?' or alphabet.stands_for(symbol, value))
+      and agrees(alphabet, typed[1..], code[1..])
+  }
+
+  close = typed.find(']') else return false
+  (any choice in typed[1..close] { alphabet.stands_for(choice, value) })
+    and agrees(alphabet, typed[close + 1..], code[1..])
+}
+
+// Each part is a separator, a ?, a character of the alphabet, or some of those characters in
+// brackets.
+pub spec fn is_well_formed(alphabet: Alphabet, typed: [Char]) -> Bool {
+  decreases typed.size
+
+  symbol = typed.first() else return true
+  if symbol != '[' {
+    return (is_separator(symbol) or symbol == '?' or (symbol != ']' and alphabet.knows(symbol)))
+      and is_well_formed(alphabet, typed[1..])
+  }
+
+  close = typed.find(']') else return false
+  close > 1
+    and every choice in typed[1..close] { alphabet.knows(choice) }
+    and is_well_formed(alphabet, typed[close + 1..])
+}
+
 // Reads a damaged code, in which ? is any character and [8B] is either 8 or B.
 pub fn parse_pattern(alphabet: Alphabet, typed: Str) -> List<Slot> {
-  var pattern = List<Slot>(), rest = typed
-  loop {
-    (plain, bracketed) = rest.cut('[')
-    for symbol in plain.chars {
-      if symbol == ']' { fail BadBrackets {} }
-      if is_separator(symbol) { continue }
+  claim succeeds == is_well_formed(alphabet, typed.chars.remaining())
+  claim if succeeds {
+    every code: List<Int> {
+      agrees(alphabet, typed.chars.remaining(), code)
+        == (code.size == result.size and every at, slot in result { slot.allows(code[at]) })
+    }
+  }
+
+  symbols = typed.char_list()
+  var pattern = List<Slot>(), rest = symbols[..]
+  while rest is [symbol, ..] {
+    invariant is_well_formed(alphabet, symbols) == is_well_formed(alphabet, rest)
+    invariant every code: List<Int> {
+      agrees(alphabet, symbols, code)
+        == (pattern.size <= code.size
+          and every at, slot in pattern { slot.allows(code[at]) }
+          and agrees(alphabet, rest, code[pattern.size..]))
+    }
+
+    if symbol == '[' {
+      close = rest.find(']') else fail BadBrackets {}
+      pattern.push(parse_choices(alphabet, rest[1..close]))
+      rest = rest[close + 1..]
+      continue
+    }
+
+    if symbol == ']' { fail BadBrackets {} }
+    if not is_separator(symbol) {
       pattern.push(if symbol == '?' { :unknown } else { :known(alphabet.value_of(symbol)) })
     }
 
-    (inside, some(after)) = (bracketed else return pattern).cut(']') else fail BadBrackets {}
-
-    // If a hyphen were skipped here, [0-9] would mean just 0 or 9, and could be repaired wrongly.
-    choices = inside.char_list().map(symbol => alphabet.value_of(symbol))
-    if choices.is_empty() { fail BadBrackets {} }
-
-    pattern.push(:one_of(choices))
-    rest = after
+    rest = rest[1..]
   }
+
+  pattern
+}
+
+// If a hyphen were skipped here, [0-9] would mean just 0 or 9, and could be repaired wrongly.
+fn parse_choices(alphabet: Alphabet, choices: [Char]) -> Slot {
+  claim succeeds == (choices.size > 0 and every choice in choices { alphabet.knows(choice) })
+  claim if succeeds {
+    every value: Int {
+      result.allows(value) == any choice in choices { alphabet.stands_for(choice, value) }
+    }
+  }
+
+  if choices.is_empty() { fail BadBrackets {} }
+  :one_of(choices.map(choice => alphabet.value_of(choice)))
 }
 
 pub type Repair =
