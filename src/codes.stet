@@ -29,6 +29,11 @@ pub spec fn agrees(alphabet: Alphabet, typed: [Char], code: [Int]) -> Bool {
     and agrees(alphabet, typed[close + 1..], code[1..])
 }
 
+// A valid code that agrees with what was typed.
+pub spec fn could_be(scheme: Scheme, typed: Str, code: [Int]) -> Bool {
+  scheme.is_valid(code) and agrees(scheme.alphabet, typed.chars.remaining(), code)
+}
+
 // Each part is a separator, a ?, a character of the alphabet, or some of those characters in
 // brackets.
 pub spec fn is_well_formed(alphabet: Alphabet, typed: [Char]) -> Bool {

@@ -4,13 +4,13 @@ import io
 import system
 import ./alphabet { Alphabet }
 import ./audit
-import ./codes
+import ./codes { could_be, is_well_formed }
 import ./concerns { Concerns }
 import ./design { Brief, CheckCount, Length }
 import ./report
 import ./scheme { Modulus, Scheme }
 import ./scheme_file { SchemeFile }
-import ./search { Slot }
+import ./search { Slot, is_reading }
 
 // Designs check characters for printed codes, and works out which typing mistakes they catch.
 type Command =
@@ -87,6 +87,9 @@ CodeError is Shown {
     }
   }
 }
+
+// What a function has printed to standard output, for its claims.
+spec fn printed_lines() -> [Text] { Console.print.calls.map(call => call.args.t) }
 
 fn main() -> u8 {
   // A scheme is never overwritten or removed.
@@ -206,7 +209,49 @@ fn check_code(scheme: Scheme, typed: Str) {
   if not scheme.accepts(code) { fail CodeError.fails_check }
 }
 
+const more_readings = "Not repaired: more readings fit than these. Raise --limit to see them."
+
 fn repair_code(scheme: Scheme, typed: Str, limit: Limit) -> Answer {
+  // A smudged code is repaired when exactly one reading fits, and only then.
+  claim if succeeds {
+    (result == :yes) == any only: List<Int> {
+      every code: List<Int> { could_be(scheme, typed, code) == (code == only) }
+    }
+  }
+
+  // If what's legible is right, the repair is the code that's under the cap.
+  claim every code: List<Int> {
+    if succeeds and result == :yes and could_be(scheme, typed, code) {
+      printed_lines() is [line] and scheme.alphabet.spells(line, code)
+    }
+  }
+
+  // Otherwise a heading is followed by readings, and none is left out without saying so.
+  claim if succeeds and result == :no {
+    printed_lines() is [heading, ..] and heading.starts_with("Not repaired: ")
+  }
+
+  claim if succeeds and result == :no {
+    every at in 1..printed_lines().size {
+      any code: List<Int> {
+        could_be(scheme, typed, code) and lists(scheme, printed_lines()[at], code)
+      }
+    }
+  }
+
+  claim every code: List<Int> {
+    if succeeds and result == :no and could_be(scheme, typed, code) {
+      any line in printed_lines() { line == more_readings or lists(scheme, line, code) }
+    }
+  }
+
+  // A code that's properly written, and has a reading, isn't refused.
+  claim every code: List<Int> {
+    if is_well_formed(scheme.alphabet, typed.chars.remaining()) and could_be(scheme, typed, code) {
+      succeeds
+    }
+  }
+
   pattern = read_pattern(scheme, typed) catch e {
     fail Refusal { message: "{printable(typed)}: {e}" }
   }
@@ -218,11 +263,15 @@ fn repair_code(scheme: Scheme, typed: Str, limit: Limit) -> Answer {
     }
     :no_reading => Console.print("Not repaired: no reading fits, so a character was misread.")
     :ambiguous(readings) => {
+      prove could_be(scheme, typed, readings[0]) and could_be(scheme, typed, readings[1])
+      prove readings[0] != readings[1]
       Console.print("Not repaired: {readings.size} readings fit.")
       print_readings(scheme, readings)
     }
     :too_many(readings) => {
-      Console.print("Not repaired: more readings fit than these. Raise --limit to see them.")
+      prove could_be(scheme, typed, readings[0])
+      prove any code: List<Int> { could_be(scheme, typed, code) and code != readings[0] }
+      Console.print(more_readings)
       print_readings(scheme, readings)
     }
   }
@@ -231,10 +280,23 @@ fn repair_code(scheme: Scheme, typed: Str, limit: Limit) -> Answer {
 }
 
 fn print_readings(scheme: Scheme, readings: [List<Int>]) {
+  claim printed_lines().size == readings.size,
+    every at, code in readings { lists(scheme, printed_lines()[at], code) }
+
   for code in readings { Console.print("  {scheme.alphabet.spell(code)}") }
 }
 
+spec fn lists(scheme: Scheme, line: Str, code: [Int]) -> Bool {
+  line.starts_with("  ") and scheme.alphabet.spells(line[2..], code)
+}
+
 fn read_pattern(scheme: Scheme, typed: Str) -> List<Slot> {
+  claim if succeeds {
+    every code: List<Int> {
+      is_reading(scheme, result, code) == could_be(scheme, typed, code)
+    }
+  }
+
   pattern = codes.parse_pattern(scheme.alphabet, typed)
   require_length(pattern.size, scheme.length)
   pattern

@@ -2,6 +2,8 @@
 import server/scenarios {
   CommandResult, check_all_or_nothing, check_concurrent, read_file, run_command, write_file,
 }
+import shlex
+import ./samples { Digit, Sample, Stroke, valid_codes }
 
 // The checks on books, on groceries and on Norwegian identity numbers.
 const isbn = `{"alphabet": "0-9", "checks": [{"modulus": 11, "weights": [10,9,8,7,6,5,4,3,2,1]}]}`
@@ -88,6 +90,32 @@ test "repair answers only when one reading fits" with scenarios {
     // The missing value would have to be 10.
     expect run_command("repair isbn 080442957?")
       == no("Not repaired: no reading fits, so a character was misread.\n")
+  })
+}
+
+test "repair prints what trying every code finds" (
+  sample: Sample,
+  pick: u16,
+  strokes: [Stroke; 5],
+  fewer: Digit,
+) with scenarios {
+  valid = valid_codes(sample.scheme())
+  smudged = sample.smudge(valid[Int(pick) % valid.size], strokes)
+  limit = fewer + 1
+  listed = smudged.fitting.first_items(limit).map(code => "  {sample.spell(code)}\n").join("")
+  expected = match smudged.fitting {
+    [] => no("Not repaired: no reading fits, so a character was misread.\n")
+    [only] => yes("{sample.spell(only)}\n")
+    else => if smudged.fitting.size <= limit {
+      no("Not repaired: {smudged.fitting.size} readings fit.\n{listed}")
+    } else {
+      no("Not repaired: more readings fit than these. Raise --limit to see them.\n{listed}")
+    }
+  }
+
+  with_tool(() => {
+    write_file("sample", sample.file())
+    expect run_command("repair sample {shlex.quote(smudged.typed)} --limit {limit}") == expected
   })
 }
 

@@ -1,4 +1,5 @@
 // Schemes that are small enough for tests to try every code, and a plain model of validity.
+import json
 import ./alphabet { Alphabet }
 import ./scheme { Check, Scheme }
 
@@ -33,6 +34,15 @@ pub fn Sample.scheme(self) -> Scheme {
   symbols = @spell(List.filled_by(size, value => value))
   alphabet = Alphabet.parse(symbols) catch _ { panic("each script is an alphabet") }
   Scheme { alphabet, length, checks }
+}
+
+// The scheme's file, as someone would write it by hand.
+pub fn Sample.file(self) -> Text {
+  scheme = @scheme()
+  symbols = @spell(List.filled_by(scheme.alphabet.size(), value => value))
+  checks =
+    scheme.checks.map(check => "\{\"modulus\": {check.modulus}, \"weights\": {check.weights}}")
+  "\{\"alphabet\": {json.encode(symbols)}, \"checks\": [{checks.join(", ")}]}"
 }
 
 // Spells a code without the program's help.
