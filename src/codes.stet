@@ -138,6 +138,11 @@ pub fn repair(scheme: Scheme, pattern: [Slot], limit: Int) -> Repair {
   }
 }
 
+// A valid code whose body is what was typed.
+pub spec fn completes(scheme: Scheme, typed: Str, code: [Int]) -> Bool {
+  scheme.is_valid(code) and scheme.alphabet.reads_as(typed, code[..scheme.body_length()])
+}
+
 // Adds the check characters to a body. Returns none if no characters can make it valid, and the
 // first code in the alphabet's order if several can.
 pub fn complete(scheme: Scheme, body: [Int]) -> List<Int>? {

@@ -4,7 +4,7 @@ import io
 import system
 import ./alphabet { Alphabet }
 import ./audit
-import ./codes { could_be, is_well_formed }
+import ./codes { completes, could_be, is_well_formed }
 import ./concerns { Concerns }
 import ./design { Brief, CheckCount, Length }
 import ./report
@@ -166,20 +166,38 @@ fn print_verdicts(scheme: Scheme, concerns: Concerns, limit: Limit) -> Answer {
 
 fn split_list(list: Str) -> List<Text> { list.split(',').map(item => "{item.trim()}") }
 
-// Only finished codes go to standard output, so that it can go straight to the printer.
 fn complete_codes(scheme: Scheme, operands: [Text]) -> Answer {
+  claim if succeeds { (result == :no) == (print_completion returned :no) }
+
   var answer = Answer.yes
   for_each_input(operands, typed => {
-    code = complete_code(scheme, typed) catch e {
-      warn("skipped {printable(typed)}: {e}")
-      answer = :no
-      return
-    }
-
-    Console.print(scheme.alphabet.spell(code))
+    if print_completion(scheme, typed) == :no { answer = :no }
   })
 
   answer
+}
+
+// Only finished codes go to standard output, so that it can go straight to the printer.
+fn print_completion(scheme: Scheme, typed: Str) -> Answer {
+  // What's printed is a valid code, and begins with the body that was typed.
+  claim if result == :yes {
+    printed_lines() is [line] and any code: List<Int> {
+      completes(scheme, typed, code) and scheme.alphabet.spells(line, code)
+    }
+  }
+
+  // A body is skipped only if no valid code begins with it.
+  claim if result == :no {
+    printed_lines().is_empty() and every code: List<Int> { not completes(scheme, typed, code) }
+  }
+
+  code = complete_code(scheme, typed) catch e {
+    warn("skipped {printable(typed)}: {e}")
+    return :no
+  }
+
+  Console.print(scheme.alphabet.spell(code))
+  :yes
 }
 
 fn complete_code(scheme: Scheme, typed: Str) -> List<Int> {
@@ -189,18 +207,30 @@ fn complete_code(scheme: Scheme, typed: Str) -> List<Int> {
 }
 
 fn check_codes(scheme: Scheme, operands: [Text]) -> Answer {
+  claim if succeeds { (result == :no) == (print_validity returned :no) }
+
   var answer = Answer.yes
   for_each_input(operands, typed => {
-    check_code(scheme, typed) catch e {
-      Console.print("{printable(typed)}: invalid, {e}")
-      answer = :no
-      return
-    }
-
-    Console.print("{printable(typed)}: valid")
+    if print_validity(scheme, typed) == :no { answer = :no }
   })
 
   answer
+}
+
+fn print_validity(scheme: Scheme, typed: Str) -> Answer {
+  claim (result == :yes) == any code: List<Int> {
+    scheme.is_valid(code) and scheme.alphabet.reads_as(typed, code)
+  }
+
+  claim printed_lines() is [line] and line.ends_with(": valid") == (result == :yes)
+
+  check_code(scheme, typed) catch e {
+    Console.print("{printable(typed)}: invalid, {e}")
+    return :no
+  }
+
+  Console.print("{printable(typed)}: valid")
+  :yes
 }
 
 fn check_code(scheme: Scheme, typed: Str) {

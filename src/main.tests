@@ -163,6 +163,43 @@ test "complete reports each body that it skips, and goes on" with scenarios {
   })
 }
 
+test "complete and check print what trying every code finds" (
+  sample: Sample,
+  lines: [[Digit; 5]; 4],
+  is_other_case: Bool,
+) with scenarios {
+  scheme = sample.scheme()
+  valid = valid_codes(scheme)
+  var bodies = "", completed = yes(""), codes = "", checked = yes("")
+  for digits in lines {
+    code = List.filled_by(scheme.length, at => digits[at] % scheme.alphabet.size())
+    body = code[..scheme.length - scheme.checks.size]
+    bodies.add("{sample.type_in(body, is_other_case)}\n")
+    if valid.first_where(other => other[..body.size] == body) is some(first) {
+      completed.stdout.add("{sample.spell(first)}\n")
+    } else {
+      completed.exit_code = 1
+      completed.stderr.add(
+        "prizecode: skipped {sample.type_in(body, is_other_case)}: no check characters fit it\n"
+      )
+    }
+
+    typed = sample.type_in(code, is_other_case)
+    codes.add("{typed}\n")
+    checked.stdout.add(
+      "{typed}: {if valid.has(code) { "valid" } else { "invalid, it fails the check" }}\n"
+    )
+    if not valid.has(code) { checked.exit_code = 1 }
+  }
+
+  with_tool(() => {
+    write_file("sample", sample.file())
+    expect run_command("complete sample", input: bodies) == completed
+    expect run_command("check sample", input: codes) == checked
+    expect run_command("check sample", input: completed.stdout).exit_code == 0
+  })
+}
+
 test "input that isn't UTF-8 is never taken for a character" with scenarios {
   with_tool(() => {
     garbled = concat(["03064061", [0xff]])

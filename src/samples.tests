@@ -46,8 +46,11 @@ pub fn Sample.file(self) -> Text {
 }
 
 // Spells a code without the program's help.
-pub fn Sample.spell(self, code: [Int]) -> Text {
-  code.map(value => "{@script.symbols.char_list()[value]}").join("")
+pub fn Sample.spell(self, code: [Int]) -> Text { @type_in(code, false) }
+
+pub fn Sample.type_in(self, code: [Int], is_other_case: Bool) -> Text {
+  keys = (if is_other_case { @script.other_case } else { @script.symbols }).char_list()
+  code.map(value => "{keys[value]}").join("")
 }
 
 fn SampleCheck.check(self, length: Size) -> Check {
@@ -96,8 +99,7 @@ pub fn Sample.smudge(self, printed: [Int], strokes: [Stroke]) -> Smudged {
       :choices(first, rest) => rest.map(other => other % size) + [first % size]
     }
 
-    keys = (if is_other_case { @script.other_case } else { @script.symbols }).char_list()
-    written = options.map(option => "{keys[option]}").join("")
+    written = @type_in(options, is_other_case)
     typed.add(match mark {
       :right | :wrong(_) => written
       :smudged => "?"
