@@ -23,6 +23,13 @@ pub spec fn slips_through(
     and is_mistake(kind, look_alikes, place, meant, typed)
 }
 
+// No instance of this kind can pass.
+pub spec fn is_caught(scheme: Scheme, look_alikes: LookAlikes, kind: Kind) -> Bool {
+  every place: Place, meant: List<Int>, typed: List<Int> {
+    not slips_through(scheme, look_alikes, kind, place, meant, typed)
+  }
+}
+
 pub spec fn shows(scheme: Scheme, look_alikes: LookAlikes, kind: Kind, weakness: Weakness) -> Bool {
   Weakness { place, shift, meant, typed } = weakness
   slips_through(scheme, look_alikes, kind, place, meant, typed)
@@ -51,11 +58,7 @@ pub fn weaknesses(
   claim every weakness in result { shows(scheme, look_alikes, kind, weakness) }
 
   // A kind is called caught only if no instance of it can pass.
-  claim if result.is_empty() {
-    every place: Place, meant: List<Int>, typed: List<Int> {
-      not slips_through(scheme, look_alikes, kind, place, meant, typed)
-    }
-  }
+  claim result.is_empty() == is_caught(scheme, look_alikes, kind)
 
   // Unless the list was cut short, it has each mistake that can pass, or its reverse.
   claim if result.size < limit {

@@ -3,7 +3,7 @@ import cli
 import io
 import system
 import ./alphabet { Alphabet }
-import ./audit
+import ./audit { is_caught }
 import ./codes { completes, could_be, is_well_formed }
 import ./concerns { Concerns }
 import ./design { Brief, CheckCount, Length }
@@ -72,6 +72,11 @@ table Answer | exit_code: u8 {
   no         | 1
 }
 
+// The exit code gives the answer, unless the output was lost.
+spec fn exits_with(is_yes: Bool, exit_code: u8) -> Bool {
+  exit_code == if Stdout.flush returned :failed(_) { 2 } else if is_yes { 0 } else { 1 }
+}
+
 // The command couldn't answer, because of something that it was given.
 data Refusal { message: Text }
 
@@ -94,6 +99,15 @@ spec fn printed_lines() -> [Text] { Console.print.calls.map(call => call.args.t)
 fn main() -> u8 {
   // A scheme is never overwritten or removed.
   claim never uses files except [io.read, io.save_new]
+
+  // An audit or a design exits with 0 only if no mistake of the kinds that it lists can pass.
+  claim every print_verdicts(scheme, concerns, _) returned _ {
+    exits_with(catches_all(scheme, concerns), result)
+  }
+
+  claim every repair_code(_, _, _) returned given { exits_with(given == :yes, result) }
+  claim every complete_codes(_, _) returned given { exits_with(given == :yes, result) }
+  claim every check_codes(_, _) returned given { exits_with(given == :yes, result) }
 
   command = cli.read<Command>("prizecode") catch e { return cli.report(e) }
   answer = run(command) catch refusal {
@@ -153,15 +167,26 @@ fn audit_scheme(file: SchemeFile, options: AuditOptions) -> Answer {
 }
 
 fn print_verdicts(scheme: Scheme, concerns: Concerns, limit: Limit) -> Answer {
+  claim (result == :yes) == catches_all(scheme, concerns)
+
+  // Each kind gets its own true verdict, in order.
+  claim printed_lines().size == concerns.kinds.size,
+    every at, kind in concerns.kinds {
+      report.tells_truth(scheme, concerns.look_alikes, kind, printed_lines()[at])
+    }
+
   var answer = Answer.yes
   for kind in concerns.kinds {
-    // Asking for one more shows whether the list is whole.
-    weaknesses = audit.weaknesses(scheme, concerns.look_alikes, kind, limit + 1)
-    if not weaknesses.is_empty() { answer = :no }
-    Console.print(report.verdict(scheme, kind, weaknesses, limit).trim_end())
+    verdict = report.verdict(scheme, concerns.look_alikes, kind, limit)
+    if not verdict.is_caught { answer = :no }
+    Console.print(verdict.text)
   }
 
   answer
+}
+
+spec fn catches_all(scheme: Scheme, concerns: Concerns) -> Bool {
+  every kind in concerns.kinds { is_caught(scheme, concerns.look_alikes, kind) }
 }
 
 fn split_list(list: Str) -> List<Text> { list.split(',').map(item => "{item.trim()}") }
