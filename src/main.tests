@@ -3,7 +3,9 @@ import server/scenarios {
   CommandResult, check_all_or_nothing, check_concurrent, read_file, run_command, write_file,
 }
 import shlex
+import ./mistakes { Kind }
 import ./samples { Digit, Sample, Stroke, valid_codes }
+import ./slips { Slip, slips_among, slips_between }
 
 // The checks on books, on groceries and on Norwegian identity numbers.
 const isbn = `{"alphabet": "0-9", "checks": [{"modulus": 11, "weights": [10,9,8,7,6,5,4,3,2,1]}]}`
@@ -257,6 +259,68 @@ test "audit examines the kinds and look-alikes that it's asked to" with scenario
       .contains("\n  8   0 -> 9   +9     00000000  00000009  gcd(1, 9) = 1\n")
     expect run_command("audit ean --mistakes look-alike")
       == refused("say which characters look alike, as in --look-alikes 0O,8B")
+  })
+}
+
+// Returns the slip that a row of an audit shows, and checks its cells against its two codes.
+fn read_row(sample: Sample, kind: Kind, groups: [List<Int>], line: Str) -> Slip {
+  cells = line.words().list()
+  (meant, typed) = (sample.values(cells[5]), sample.values(cells[6]))
+  valid = valid_codes(sample.scheme())
+  expect valid.has(meant) and valid.has(typed)
+
+  changed = List.filled_by(meant.size, at => at).filter(at => meant[at] != typed[at])
+  moves = changed.map(at => typed[at] - meant[at])
+  expect cells[0] == changed.map(at => "{at + 1}").join(",")
+  expect sample.values(cells[1]) == changed.map(at => meant[at])
+  expect sample.values(cells[3]) == changed.map(at => typed[at])
+  expect cells[4] == moves.map(move => "{if move > 0 { "+" } else { "" }}{move}").join(",")
+
+  slips = slips_between(meant, typed, groups).filter(slip => slip.kind == kind)
+  expect slips.size == 1
+  slips[0]
+}
+
+test "audit prints what comparing every two valid codes finds" (
+  sample: Sample,
+  asked: (Kind, Kind),
+  alike: Digit,
+  fewer: Digit,
+) with scenarios {
+  set_time_limit(120s)
+  scheme = sample.scheme()
+  groups: List<List<Int>> = [[0, 1 + alike % (scheme.alphabet.size() - 1)]]
+  expected = slips_among(valid_codes(scheme), groups).keys()
+  kinds = Set.of([asked.0, asked.1, Kind.look_alike]).keys()
+  limit = fewer + 1
+  options = "--mistakes {asked.0.label},{asked.1.label} --look-alikes {shlex.quote(sample.spell(groups[0]))}"
+
+  with_tool(() => {
+    write_file("sample", sample.file())
+    result = run_command("audit sample {options} --limit {limit}")
+    expect result.exit_code == if expected.any(slip => kinds.has(slip.kind)) { 1 } else { 0 }
+
+    lines = (result.stdout.cut_text("\n\n").1 else "").lines()
+    var next = 0
+    for kind in kinds {
+      passing = expected.filter(slip => slip.kind == kind)
+      word = if passing.is_empty() { "caught" } else { "NOT caught" }
+      expect lines[next] == "{kind.label} ({kind.meaning}): {word}"
+      next += 1
+      if passing.is_empty() { continue }
+
+      expect lines[next].words().list()[..6] == ["at", "such", "as", "shift", "meant", "typed"]
+      rows = lines[next + 1..][..min(passing.size, limit)]
+      shown = Set.of(rows.map(line => read_row(sample, kind, groups, line)))
+      expect shown.size == rows.size and Set.of(passing).has_all(shown)
+      next += 1 + rows.size
+      if passing.size > limit {
+        expect lines[next] == "  There are more. Raise --limit to see them."
+        next += 1
+      }
+    }
+
+    expect next == lines.size
   })
 }
 

@@ -53,6 +53,12 @@ pub fn Sample.type_in(self, code: [Int], is_other_case: Bool) -> Text {
   code.map(value => "{keys[value]}").join("")
 }
 
+// Undoes `spell`.
+pub fn Sample.values(self, spelled: Str) -> List<Int> {
+  keys = @script.symbols.char_list()
+  spelled.char_list().map(symbol => keys.find(symbol) else panic("it's not in the script"))
+}
+
 fn SampleCheck.check(self, length: Size) -> Check {
   Check { modulus: 2 + @modulus, weights: List.filled_by(length, at => @weights[at] - 3) }
 }
