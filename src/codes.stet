@@ -1,6 +1,8 @@
 // The two jobs that are done on a single code: repairing it, and completing it.
+part proofs/codes
+
 import ./alphabet { Alphabet, is_separator }
-import ./scheme { Scheme }
+import ./scheme { Scheme, weighted_sum }
 import ./search { Slot, are_all_different, is_reading, readings }
 
 pub data BadBrackets {}
@@ -159,4 +161,37 @@ pub fn complete(scheme: Scheme, body: [Int]) -> List<Int>? {
   })
 
   readings(scheme, pattern, 1).first()
+}
+
+pub spec fn is_body(scheme: Scheme, body: [Int]) -> Bool {
+  body.size == scheme.body_length() and every value in body { 0 <= value < scheme.alphabet.size() }
+}
+
+pub spec fn can_complete_every_body(scheme: Scheme) -> Bool {
+  every body: List<Int> {
+    if is_body(scheme, body) {
+      any code: List<Int> { scheme.is_valid(code) and code[..body.size] == body }
+    }
+  }
+}
+
+// Each check has a character to itself, which can make up any remainder.
+pub spec fn has_full_check_characters(scheme: Scheme) -> Bool {
+  every own, check in scheme.checks {
+    check.modulus <= scheme.alphabet.size() and every other in 0..scheme.checks.size {
+      check.weights[scheme.body_length() + other] == if other == own { 1 } else { 0 }
+    }
+  }
+}
+
+// If this is false, some bodies may have no code.
+pub fn is_sure_to_complete(scheme: Scheme) -> Bool {
+  claim result == has_full_check_characters(scheme)
+  claim if result { can_complete_every_body(scheme) } by { full_characters_complete(scheme) }
+
+  start = scheme.body_length()
+  scheme.checks.all(check => check.modulus <= scheme.alphabet.size()) and match scheme.checks {
+    [first, second] => first.weights[start..] == [1, 0] and second.weights[start..] == [0, 1]
+    else => scheme.first_check().weights[start] == 1
+  }
 }

@@ -3,7 +3,10 @@
 import random
 import ./alphabet { Alphabet }
 import ./audit { weaknesses }
-import ./codes { complete }
+import ./codes {
+  can_complete_every_body, complete, full_characters_complete, has_full_check_characters,
+  is_sure_to_complete,
+}
 import ./concerns { Concerns }
 import ./divisors { blind_step }
 import ./mistakes { Kind }
@@ -24,6 +27,15 @@ pub data Brief {
 // Returns the cheapest scheme that it finds to catch every kind in the brief. If it finds none, an
 // earlier kind counts for more than all of those after it.
 pub fn design(brief: Brief) -> Scheme {
+  claim result.alphabet == brief.alphabet, result.length == brief.length
+
+  // Whoever needs a code for every serial number can get that by choosing the modulus.
+  claim if brief.modulus is some(modulus) and modulus <= brief.alphabet.size() {
+    has_full_check_characters(result) and can_complete_every_body(result)
+  } by {
+    full_characters_complete(result)
+  }
+
   var best: (Scheme, List<Bool>)? = none
   for check_count in brief.check_counts() {
     for modulus in brief.moduli() {
@@ -55,13 +67,15 @@ fn Brief.moduli(self) -> List<Modulus> {
 
 const sample_size = 10_000
 
-// Returns none if a designed scheme can complete every body, and otherwise estimates the percentage
+// Returns none if the scheme is sure to complete every body, and otherwise estimates the percentage
 // that it can. That's measured, since the sums of short codes are spread unevenly over the
 // remainders. The seed is fixed so that a design always gets the same report.
 pub fn usable_percent(scheme: Scheme) -> Int? {
-  size = scheme.alphabet.size()
-  if scheme.checks.all(check => check.modulus <= size) { return none }
+  claim if result is none { can_complete_every_body(scheme) }
 
+  if is_sure_to_complete(scheme) { return none }
+
+  size = scheme.alphabet.size()
   var rng = random.new(0), usable = 0
   for _ in 0..sample_size {
     body = List.filled_by(scheme.body_length(), _ => rng.below(size))
@@ -80,6 +94,9 @@ data Candidate { column: Column, far_costs: List<Int> }
 
 // Chooses a column for each position, from right to left.
 fn propose(brief: Brief, check_count: CheckCount, modulus: Modulus) -> Scheme {
+  claim result.alphabet == brief.alphabet, result.length == brief.length
+  claim if modulus <= brief.alphabet.size() { has_full_check_characters(result) }
+
   // Ties go to the column that makes one smudge solvable, then two, and then to the one that
   // catches the kinds that nobody asked for.
   var priorities = copy brief.concerns.kinds
@@ -94,6 +111,13 @@ fn propose(brief: Brief, check_count: CheckCount, modulus: Modulus) -> Scheme {
 
   var chosen = List<Column>()
   for from_end in 0..brief.length {
+    invariant chosen.size == from_end
+    invariant if from_end >= check_count {
+      chosen[check_count - 1] == Column { first: 1, second: 0 }
+    }
+
+    invariant if check_count == 2 and from_end >= 1 { chosen[0] == Column { first: 0, second: 1 } }
+
     // Each check character has weight 1 in its own check and 0 in the other, so that they can make
     // up as many different remainders as possible.
     column = if from_end == check_count - 1 {
@@ -118,6 +142,16 @@ fn propose(brief: Brief, check_count: CheckCount, modulus: Modulus) -> Scheme {
   var checks: List<Check> = [Check { modulus, weights: chosen.map(column => column.first) }]
   if check_count == 2 {
     checks.push(Check { modulus, weights: chosen.map(column => column.second) })
+  }
+
+  spec start = brief.length - check_count
+  prove checks.size == check_count, checks[0].weights[start] == 1, checks[0].modulus == modulus
+  prove if check_count == 2 {
+    checks[0].weights[start + 1] == 0 and checks[1].weights[start] == 0
+  }
+
+  prove if check_count == 2 {
+    checks[1].weights[start + 1] == 1 and checks[1].modulus == modulus
   }
 
   Scheme { alphabet: brief.alphabet, length: brief.length, checks }

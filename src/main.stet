@@ -4,7 +4,7 @@ import io
 import system
 import ./alphabet { Alphabet }
 import ./audit { is_caught }
-import ./codes { completes, could_be, is_well_formed }
+import ./codes { can_complete_every_body, completes, could_be, is_body, is_well_formed }
 import ./concerns { Concerns }
 import ./design { Brief, CheckCount, Length }
 import ./report
@@ -135,10 +135,19 @@ fn run(command: Command) -> Answer {
 }
 
 fn design_scheme(file: cli.File, options: DesignOptions) -> Answer {
+  // The promise about bodies, and the verdicts, are about the scheme that was saved.
+  claim before report.describe_usable(described) {
+    any save(_, saved) returned _ { saved.scheme == described }
+  }
+
+  claim before print_verdicts(audited, concerns, _) {
+    any save(_, saved) returned _ { saved.scheme == audited and saved.concerns == concerns }
+  }
+
   brief = read_brief(options) catch e { fail Refusal { message: "{e}" } }
   scheme = design.design(brief)
   save(file, SchemeFile { scheme, concerns: brief.concerns })
-  usable = report.describe_usable(design.usable_percent(scheme))
+  usable = report.describe_usable(scheme)
   Console.print("{report.describe(scheme)}{usable}\n")
   print_verdicts(scheme, brief.concerns, options.limit)
 }
@@ -214,6 +223,15 @@ fn print_completion(scheme: Scheme, typed: Str) -> Answer {
   // A body is skipped only if no valid code begins with it.
   claim if result == :no {
     printed_lines().is_empty() and every code: List<Int> { not completes(scheme, typed, code) }
+  }
+
+  // Where design promised that every body can be completed, none is skipped.
+  claim every body: List<Int> {
+    if can_complete_every_body(scheme)
+        and is_body(scheme, body)
+        and scheme.alphabet.reads_as(typed, body) {
+      result == :yes
+    }
   }
 
   code = complete_code(scheme, typed) catch e {

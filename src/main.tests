@@ -361,6 +361,30 @@ test "a design that misses something says so, and is still saved" with scenarios
   })
 }
 
+test "where every body is promised, the saved scheme completes every one" with scenarios {
+  checks = each(1, 2)
+  bodies = List.filled_by(1000, number => number.zero_pad(3))
+  with_tool(() => {
+    options = "--alphabet 0-9 --length {3 + checks} --checks {checks} --modulus {each(7, 10)}"
+    expect run_command("design new {options}").stdout.contains("\nEvery body can be completed.\n")
+
+    result = run_command("complete new", input: bodies.join("\n"))
+    expect result.exit_code == 0
+    expect result.stdout.lines().map(code => "{code.first_bytes(3)}") == bodies
+    expect run_command("check new", input: result.stdout).exit_code == 0
+  })
+}
+
+test "a share that rounds to none or to all isn't printed as that" with scenarios {
+  with_tool(() => {
+    expect run_command("design few --alphabet 0-9 --length 5 --modulus 5000").stdout
+      .contains("\nUnder 1% of random bodies can be completed.")
+    expect run_command(
+      "design most --alphabet 一-伀 --length 4 --modulus 258 --mistakes single"
+    ).stdout.contains("\nOver 99% of random bodies can be completed.")
+  })
+}
+
 test "design refuses a bad brief, and saves nothing" with scenarios {
   with_tool(() => {
     expect run_command("design new --alphabet 0-9? --length 6")

@@ -1,6 +1,8 @@
 // Puts a scheme and its audit into words.
 import unicode
 import ./audit { Weakness, is_caught, shows, slips_through, weaknesses }
+import ./codes { can_complete_every_body }
+import ./design { usable_percent }
 import ./divisors { factor_at }
 import ./mistakes { Kind, LookAlikes, Place }
 import ./scheme { Scheme }
@@ -20,8 +22,10 @@ pub fn describe(scheme: Scheme) -> Text {
   text
 }
 
-pub fn describe_usable(percent: Int?) -> Text {
-  estimate = percent else return "Every body can be completed."
+pub fn describe_usable(scheme: Scheme) -> Text {
+  claim if result.starts_with("Every") { can_complete_every_body(scheme) }
+
+  estimate = usable_percent(scheme) else return "Every body can be completed."
   amount = match estimate {
     0 => "Under 1%"
     100 => "Over 99%"
