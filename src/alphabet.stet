@@ -5,6 +5,7 @@ import unicode
 pub type Alphabet { symbols: List<Char>, letters: List<Char>, ignores_case: Bool }
   where symbols.size <= 0x110000  // There are no more characters than that.
   claim every at, symbol in @symbols { not is_reserved(symbol) and not @symbols[..at].has(symbol) }
+  claim @ignores_case == not (@symbols.any(unicode.is_upper) and @symbols.any(unicode.is_lower))
   claim @letters.size == @symbols.size,
     every at, symbol in @symbols { @letters[at] == letter_of(symbol) }
 
@@ -30,6 +31,11 @@ pub Foreign is Shown {
 
 // Reads a list of characters, in which a range such as A-Z stands for all of its members.
 pub fn Alphabet.parse(text: Str) -> Alphabet {
+  // An alphabet that's written out reads back the same.
+  claim every written: Alphabet {
+    if succeeds and written.is_written_as(text) { result == written }
+  }
+
   symbols = expand_ranges(text.char_list())
   if symbols.size < 2 { fail AlphabetError.too_few }
 
@@ -51,8 +57,12 @@ pub fn Alphabet.parse(text: Str) -> Alphabet {
 }
 
 fn expand_ranges(written: [Char]) -> List<Char> {
+  claim if not written.has('-') { succeeds and result == written }
+
   var symbols = List<Char>(), rest = written
   while rest is [low, ..] {
+    invariant if not written.has('-') { symbols + rest == written }
+
     if rest is [_, '-', high, ..] {
       if high < low { fail AlphabetError.bad_range("{low}-{high}") }
       for point in u32(low)..=u32(high) {
@@ -71,7 +81,13 @@ fn expand_ranges(written: [Char]) -> List<Char> {
 
 pub fn Alphabet.size(self) -> Size { @symbols.size }
 
-pub fn Alphabet.text(self) -> Text { @spell(List.filled_by(@size(), value => value)) }
+pub spec fn Alphabet.is_written_as(self, text: Str) -> Bool { text.chars.remaining() == @symbols }
+
+pub fn Alphabet.text(self) -> Text {
+  claim @is_written_as(result)
+
+  @spell(List.filled_by(@size(), value => value))
+}
 
 // A character stands for its own position. If case is ignored, one that isn't in the alphabet
 // stands for the position of its other case, provided that there's only one.

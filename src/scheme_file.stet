@@ -58,3 +58,10 @@ pub fn decode(bytes: [u8]) -> SchemeFile {
   concerns = Concerns.parse(alphabet, saved.mistakes, saved.look_alikes)
   SchemeFile { scheme: Scheme { alphabet, length, checks }, concerns }
 }
+
+// The commands that load a scheme get the one that was designed and audited.
+pub proof fn scheme_reads_back(file: SchemeFile) {
+  claim if encode(file) returns text {
+    if decode(text) returns loaded { loaded.scheme == file.scheme }
+  }
+}
