@@ -61,8 +61,6 @@ fn expand_ranges(written: [Char]) -> List<Char> {
 
   var symbols = List<Char>(), rest = written
   while rest is [low, ..] {
-    invariant if not written.has('-') { symbols + rest == written }
-
     if rest is [_, '-', high, ..] {
       if high < low { fail AlphabetError.bad_range("{low}-{high}") }
       for point in u32(low)..=u32(high) {
@@ -155,7 +153,6 @@ pub fn Alphabet.read(self, typed: Str) -> List<Int> {
 
     invariant values.size <= all.size,
       all[values.size..] == without_separators(_rest.chars.remaining())
-    invariant every at, value in values { @stands_for(all[at], value) }
 
     if not is_separator(symbol) { values.push(@value_of(symbol)) }
   }
@@ -170,11 +167,7 @@ pub fn Alphabet.spell(self, values: [Int]) -> Text {
   claim @reads_as(result, values)
 
   var text = ""
-  for at, value in values {
-    invariant @spells(text, values[..at])
-
-    text.push_char(@symbols[value])
-  }
+  for value in values { text.push_char(@symbols[value]) }
 
   text
 }

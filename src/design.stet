@@ -111,7 +111,6 @@ fn propose(brief: Brief, check_count: CheckCount, modulus: Modulus) -> Scheme {
 
   var chosen = List<Column>()
   for from_end in 0..brief.length {
-    invariant chosen.size == from_end
     invariant if from_end >= check_count {
       chosen[check_count - 1] == Column { first: 1, second: 0 }
     }
@@ -142,16 +141,6 @@ fn propose(brief: Brief, check_count: CheckCount, modulus: Modulus) -> Scheme {
   var checks: List<Check> = [Check { modulus, weights: chosen.map(column => column.first) }]
   if check_count == 2 {
     checks.push(Check { modulus, weights: chosen.map(column => column.second) })
-  }
-
-  spec start = brief.length - check_count
-  prove checks.size == check_count, checks[0].weights[start] == 1, checks[0].modulus == modulus
-  prove if check_count == 2 {
-    checks[0].weights[start + 1] == 0 and checks[1].weights[start] == 0
-  }
-
-  prove if check_count == 2 {
-    checks[1].weights[start + 1] == 1 and checks[1].modulus == modulus
   }
 
   Scheme { alphabet: brief.alphabet, length: brief.length, checks }

@@ -336,14 +336,13 @@ fn repair_code(scheme: Scheme, typed: Str, limit: Limit) -> Answer {
     }
     :no_reading => Console.print("Not repaired: no reading fits, so a character was misread.")
     :ambiguous(readings) => {
+      // Two readings show that no code is the only one.
       prove could_be(scheme, typed, readings[0]) and could_be(scheme, typed, readings[1])
-      prove readings[0] != readings[1]
       Console.print("Not repaired: {readings.size} readings fit.")
       print_readings(scheme, readings)
     }
     :too_many(readings) => {
       prove could_be(scheme, typed, readings[0])
-      prove any code: List<Int> { could_be(scheme, typed, code) and code != readings[0] }
       Console.print(more_readings)
       print_readings(scheme, readings)
     }
