@@ -5,6 +5,12 @@ test "a character stands for its position, and ranges are expanded" {
   expect alphabet.spell([0, 9, 10, 11, 13]) == "09XAC"
 }
 
+test "a long range has all of its members, in order" {
+  alphabet = Alphabet.parse("0-9\u{4e00}-\u{9fff}")
+  expect alphabet.size() == 10 + 0x5200
+  expect alphabet.read("9\u{4e00}\u{6f22}\u{9fff}") == [9, 10, 10 + 0x2122, 10 + 0x51ff]
+}
+
 test "an alphabet that could be misread is refused" {
   expect Alphabet.parse(each("", "A", "A-A")) fails :too_few
   expect Alphabet.parse("0-95") fails :repeated('5')

@@ -198,6 +198,8 @@ test "complete and check print what trying every code finds" (
     write_file("sample", sample.file())
     expect run_command("complete sample", input: bodies) == completed
     expect run_command("check sample", input: codes) == checked
+    expect run_command("complete sample {shlex.join(bodies.lines())}") == completed
+    expect run_command("check sample {shlex.join(codes.lines())}") == checked
     expect run_command("check sample", input: completed.stdout).exit_code == 0
   })
 }
@@ -262,6 +264,25 @@ test "audit examines the kinds and look-alikes that it's asked to" with scenario
   })
 }
 
+fn verdict_lines(result: CommandResult) -> List<Text> {
+  result.stdout.lines().filter(line => line.ends_with("caught")).map(line => "{line}")
+}
+
+test "audit examines the scheme's own mistakes, unless it's given others" with scenarios {
+  with_tool(() => {
+    write_file("own", isbn.replace(`"checks"`, `"mistakes": ["twin", "jump-swap"], "checks"`))
+    own = run_command("audit own")
+    expect own.exit_code == 1
+    expect verdict_lines(own)
+      == ["twin (aa typed as bb): NOT caught", "jump-swap (abc typed as cba): caught"]
+
+    others = run_command("audit own --mistakes 'swap, single'")
+    expect others.exit_code == 0
+    expect verdict_lines(others)
+      == ["swap (ab typed as ba): caught", "single (one wrong character): caught"]
+  })
+}
+
 // Returns the slip that a row of an audit shows, and checks its cells against its two codes.
 fn read_row(sample: Sample, kind: Kind, groups: [List<Int>], line: Str) -> Slip {
   cells = line.words().list()
@@ -275,6 +296,15 @@ fn read_row(sample: Sample, kind: Kind, groups: [List<Int>], line: Str) -> Slip 
   expect sample.values(cells[1]) == changed.map(at => meant[at])
   expect sample.values(cells[3]) == changed.map(at => typed[at])
   expect cells[4] == moves.map(move => "{if move > 0 { "+" } else { "" }}{move}").join(",")
+
+  // The factor is how much a check's sum changes for each 1 that the first value moves.
+  divisors = sample.scheme().checks.map(check => {
+    change = changed.sum(at => check.weights[at] * (typed[at] - meant[at]))
+    factor = (change / moves[0]).abs()
+    "gcd({factor}, {check.modulus}) = {factor.gcd(check.modulus)}"
+  })
+
+  expect cells[7..].join(" ") == if kind == :double { "" } else { divisors.join(", ") }
 
   slips = slips_between(meant, typed, groups).filter(slip => slip.kind == kind)
   expect slips.size == 1
@@ -391,6 +421,12 @@ test "design refuses a bad brief, and saves nothing" with scenarios {
       == refused("'?' can't be in an alphabet")
     expect run_command("design new --alphabet 0-9 --length 6 --look-alikes 0O")
       == refused("'O' isn't in the alphabet")
+    expect run_command("design new --alphabet 0 --length 6")
+      == refused("an alphabet needs at least two characters")
+    expect run_command("design new --alphabet 9-0 --length 6")
+      == refused("the range 9-0 runs backward")
+    expect run_command("design new --alphabet A-Z --length 6 --look-alikes Oo")
+      == refused("the look-alikes 'Oo' need two different characters")
     for options in [
       "1", "1001", "2 --checks 2", "6 --checks 3", "6 --modulus 1", "6 --mistakes x",
     ] {
