@@ -14,6 +14,7 @@
    without saying so.
 5. A completed code is valid, and begins with the body that I gave.
 6. A scheme that's been saved is never overwritten, since printed codes depend on it.
+7. If `design` says "Every body can be completed.", then `complete` gives every body a code.
 
 ## Other rules that a user would notice
 - An alphabet has at least two visible characters, none twice, and no space, `-`, `,`, `?`, `[` or `]`.
