@@ -283,6 +283,16 @@ test "audit examines the scheme's own mistakes, unless it's given others" with s
   })
 }
 
+test "a second list of look-alikes doesn't replace the first" with scenarios {
+  with_tool(() => {
+    write_file("nines", ean.replace("10", "9").replace("3,", "1,"))
+    result = run_command("audit nines --mistakes look-alike --look-alikes 09 --look-alikes 17")
+    expect verdict_lines(result)
+      == ["look-alike (one character read as its look-alike): NOT caught"]
+    expect result.exit_code == 1
+  })
+}
+
 // Returns the slip that a row of an audit shows, and checks its cells against its two codes.
 fn read_row(sample: Sample, kind: Kind, groups: [List<Int>], line: Str) -> Slip {
   cells = line.words().list()
