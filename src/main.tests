@@ -293,6 +293,38 @@ test "a second list of look-alikes doesn't replace the first" with scenarios {
   })
 }
 
+// Each item either follows a comma, or starts the option again.
+fn spread(option: Str, items: [(Text, Bool)]) -> Text {
+  var written = ""
+  for at, (item, starts_again) in items {
+    written.add(if at == 0 or starts_again { " {option} {item}" } else { ",{item}" })
+  }
+
+  written
+}
+
+test "every kind and group is examined and saved, however they're spread over options" (
+  asked: [(Kind, Bool); 3],
+  alike: [(Digit, Bool); 3],
+) with scenarios {
+  names = asked.map(((kind, starts_again)) => ("{kind.label}", starts_again))
+  groups = alike.map(((value, starts_again)) => ("0{1 + value % 5}", starts_again))
+  options = spread("--mistakes", names) + spread("--look-alikes", groups)
+  kinds = Set.of(asked.map(((kind, _)) => kind) + [Kind.look_alike]).keys()
+
+  with_tool(() => {
+    designed = run_command("design new --alphabet 0-5 --length 3 --checks 1 --modulus 3{options}")
+    saved = scheme_file.decode(read_file("new") else "")
+    expect saved.concerns.kinds == kinds
+    expect saved.concerns.groups(saved.scheme.alphabet) == groups.map(((group, _)) => group)
+
+    audited = run_command("audit new")
+    expect verdict_lines(audited).size == kinds.size
+    expect verdict_lines(designed) == verdict_lines(audited)
+    expect run_command("audit new{options}") == audited
+  })
+}
+
 // Returns the slip that a row of an audit shows, and checks its cells against its two codes.
 fn read_row(sample: Sample, kind: Kind, groups: [List<Int>], line: Str) -> Slip {
   cells = line.words().list()
