@@ -30,16 +30,16 @@ data DesignOptions {
   length: Length,  // of a whole code, with its check characters
   // most important first (default single,swap): single, look-alike, swap, jump-swap, any-swap,
   // twin, jump-twin, double or all
-  mistakes: Text?,
-  look_alikes: Text?,            // groups such as 0OQ,8B
+  mistakes: List<Text>,
+  look_alikes: List<Text>,       // groups such as 0OQ,8B
   checks: CheckCount?,           // how many checks (default: as few as will do)
   modulus: Modulus?,             // of each check (default: as small as will do)
   limit: Limit = default_limit,  // list at most this many weaknesses of each kind
 } where (checks else 1) < length, "--length has to be more than --checks"
 
 data AuditOptions {
-  mistakes: Text?,               // the kinds to examine, in place of the scheme's own
-  look_alikes: Text?,            // groups such as 0OQ,8B, in place of the scheme's own
+  mistakes: List<Text>,          // the kinds to examine, in place of the scheme's own
+  look_alikes: List<Text>,       // groups such as 0OQ,8B, in place of the scheme's own
   limit: Limit = default_limit,  // list at most this many weaknesses of each kind
 }
 
@@ -154,8 +154,8 @@ fn design_scheme(file: cli.File, options: DesignOptions) -> Answer {
 
 fn read_brief(options: DesignOptions) -> Brief {
   alphabet = Alphabet.parse(options.alphabet)
-  names = options.mistakes.map(split_list) else []
-  groups = options.look_alikes.map(split_list) else []
+  names = join_lists(options.mistakes) else []
+  groups = join_lists(options.look_alikes) else []
   concerns = Concerns.parse(alphabet, names, groups)
   Brief {
     alphabet,
@@ -168,8 +168,8 @@ fn read_brief(options: DesignOptions) -> Brief {
 
 fn audit_scheme(file: SchemeFile, options: AuditOptions) -> Answer {
   alphabet = file.scheme.alphabet
-  names = options.mistakes.map(split_list) else file.concerns.names()
-  groups = options.look_alikes.map(split_list) else file.concerns.groups(alphabet)
+  names = join_lists(options.mistakes) else file.concerns.names()
+  groups = join_lists(options.look_alikes) else file.concerns.groups(alphabet)
   concerns = Concerns.parse(alphabet, names, groups) catch e { fail Refusal { message: "{e}" } }
   Console.print(report.describe(file.scheme))
   print_verdicts(file.scheme, concerns, options.limit)
@@ -198,7 +198,11 @@ spec fn catches_all(scheme: Scheme, concerns: Concerns) -> Bool {
   every kind in concerns.kinds { is_caught(scheme, concerns.look_alikes, kind) }
 }
 
-fn split_list(list: Str) -> List<Text> { list.split(',').map(item => "{item.trim()}") }
+// Returns the items from every use of an option, or none if it wasn't used.
+fn join_lists(lists: [Text]) -> List<Text>? {
+  if lists.is_empty() { return none }
+  lists.flat_map(list => list.split(',').map(item => "{item.trim()}"))
+}
 
 fn complete_codes(scheme: Scheme, operands: [Text]) -> Answer {
   claim if succeeds { (result == :no) == (print_completion returned :no) }
