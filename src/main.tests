@@ -55,6 +55,17 @@ test "check gives a reason for each line that's invalid" with scenarios {
   })
 }
 
+test "a customer who types -h, or nothing, doesn't get a yes" with scenarios {
+  with_tool(() => {
+    expect run_command("{each("check", "repair")} isbn {each("-h", "--help")}").exit_code == 2
+    expect run_command("check isbn --", input: "") == refused("there's no code to check")
+    expect run_command("check isbn", input: " \n") == refused("there's no code to check")
+
+    expect run_command("check isbn -- -h") == no("-h: invalid, 'h' isn't in the alphabet\n")
+    expect run_command(each("--help", "check --help", "help repair")).exit_code == 0
+  })
+}
+
 fn expect_bad_scheme(text: Str, message: Str) {
   write_file("bad", text)
   expect run_command("check bad 00") == refused("bad: {message}")
