@@ -256,6 +256,9 @@ fn complete_code(scheme: Scheme, typed: Str) -> List<Int> {
 fn check_codes(scheme: Scheme, operands: [Text]) -> Answer {
   claim if succeeds { (result == :no) == (print_validity returned :no) }
 
+  // A script may pay a prize for a yes, so there has to be a valid code behind it.
+  claim if succeeds and result == :yes { print_validity returned :yes }
+
   var answer = Answer.yes
   for_each_input(operands, typed => {
     if print_validity(scheme, typed) == :no { answer = :no }

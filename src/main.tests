@@ -66,6 +66,18 @@ test "a customer who types -h, or nothing, doesn't get a yes" with scenarios {
   })
 }
 
+test "whatever a customer types, it takes a code to get a yes" (dashes: Digit, picks: List<Digit>)
+    with scenarios {
+  // Too few of these are digits to make a code.
+  pieces = ["h", "help", "limit", "version", "completions", "=", "bash", "1", "-", " ", "\n", "?"]
+  typed = "-".repeat(dashes % 3) + picks.first_items(3).map(pick => pieces[pick]).join("")
+  with_tool(() => {
+    expect run_command("check isbn {shlex.quote(typed)}", input: "").exit_code is 1 | 2
+    expect run_command("check isbn", input: typed).exit_code is 1 | 2
+    expect run_command("repair isbn {shlex.quote(typed)}").exit_code is 1 | 2
+  })
+}
+
 fn expect_bad_scheme(text: Str, message: Str) {
   write_file("bad", text)
   expect run_command("check bad 00") == refused("bad: {message}")
