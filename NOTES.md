@@ -35,6 +35,8 @@
 - A valid code is any that passes the checks, printed or not. With a modulus below the alphabet's
   size, several share a body, and `complete` gives the first in the alphabet's order.
 - `repair` of a valid code with no smudges prints that code. It never changes a legible character.
+- `check` exits with 2 if it's given no code at all, and so does `-h` or `--help` after a scheme, since
+  a script could take 0 for a valid code. `complete` with no bodies prints nothing, and exits with 0.
 - Lists of weaknesses and of readings stop at 20 unless `--limit` says otherwise.
 - A code has at most 1,000 characters, and a modulus or a weight is at most a billion in size, which
   keeps the search on the stack and sums within 64 bits.

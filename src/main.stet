@@ -109,7 +109,13 @@ fn main() -> u8 {
   claim every complete_codes(_, _) returned given { exits_with(given == :yes, result) }
   claim every check_codes(_, _) returned given { exits_with(given == :yes, result) }
 
-  command = cli.read<Command>("prizecode") catch e { return cli.report(e) }
+  command = cli.read<Command>("prizecode", prints_help: false) catch e {
+    exit_code = cli.report(e)
+
+    // After a command and its scheme, -h may be what a customer typed, so it mustn't pass for yes.
+    return if Env.args().size > 2 { 2 } else { exit_code }
+  }
+
   answer = run(command) catch refusal {
     warn(refusal.message)
     return 2
@@ -259,11 +265,13 @@ fn check_codes(scheme: Scheme, operands: [Text]) -> Answer {
   // A script may pay a prize for a yes, so there has to be a valid code behind it.
   claim if succeeds and result == :yes { print_validity returned :yes }
 
-  var answer = Answer.yes
+  var answer = Answer.yes, has_checked = false
   for_each_input(operands, typed => {
     if print_validity(scheme, typed) == :no { answer = :no }
+    has_checked = true
   })
 
+  if not has_checked { fail Refusal { message: "there's no code to check" } }
   answer
 }
 

@@ -223,7 +223,8 @@ test "complete and check print what trying every code finds" (
     expect run_command("check sample", input: codes) == checked
     expect run_command("complete sample {shlex.join(bodies.lines())}") == completed
     expect run_command("check sample {shlex.join(codes.lines())}") == checked
-    expect run_command("check sample", input: completed.stdout).exit_code == 0
+    expect run_command("check sample", input: completed.stdout).exit_code
+      == if completed.stdout.is_empty() { 2 } else { 0 }
   })
 }
 
