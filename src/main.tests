@@ -493,6 +493,8 @@ test "design refuses a bad brief, and saves nothing" with scenarios {
       == refused("the range 9-0 runs backward")
     expect run_command("design new --alphabet A-Z --length 6 --look-alikes Oo")
       == refused("the look-alikes 'Oo' need two different characters")
+    expect run_command("design new --alphabet 0-9 --alphabet A-Z --length 6")
+      == refused("--alphabet was given twice (see --help)")
     for options in [
       "1", "1001", "2 --checks 2", "6 --checks 3", "6 --modulus 1", "6 --mistakes x",
     ] {
