@@ -25,7 +25,7 @@
 - Inside `[…]` and in a group of look-alikes, a hyphen is refused, since it might be meant as a range.
 - Look-alikes have to be in the alphabet. Any other character is always refused when it's typed.
 - `--mistakes` and `--look-alikes` can be given more than once, and their lists add up. Any other
-  option has its last value.
+  option is refused if it's repeated.
 - Giving look-alikes adds `look-alike` as the last kind. Asking for that kind without any is refused.
 - A scheme's file keeps its `mistakes` and `look_alikes`, which `audit` uses unless it's given others.
   An unknown field is refused.

@@ -109,7 +109,7 @@ fn main() -> u8 {
   claim every complete_codes(_, _) returned given { exits_with(given == :yes, result) }
   claim every check_codes(_, _) returned given { exits_with(given == :yes, result) }
 
-  command = cli.read<Command>("prizecode", prints_help: false) catch e {
+  command = cli.read<Command>("prizecode", reject_repeats: true, prints_help: false) catch e {
     exit_code = cli.report(e)
 
     // After a command and its scheme, -h may be what a customer typed, so it mustn't pass for yes.
