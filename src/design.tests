@@ -50,6 +50,11 @@ test "when not everything can be caught, the kind that's listed first wins" {
     == ([11], [:double])
 }
 
+test "single mistakes aren't given up for swaps that are missed anyway" {
+  brief = brief_for(10, 8, ["any-swap", "single"])
+  expect outcome(Brief { ..brief, check_count: 1, modulus: 10 }) == ([10], [:any_swap])
+}
+
 test "look-alikes can be caught where other single mistakes can't" {
   brief = brief_for(10, 8, ["swap"], ["17", "068"])
   expect outcome(Brief { ..brief, check_count: 1, modulus: 10 }) == ([10], [])
