@@ -55,6 +55,27 @@ test "single mistakes aren't given up for swaps that are missed anyway" {
   expect outcome(Brief { ..brief, check_count: 1, modulus: 10 }) == ([10], [:any_swap])
 }
 
+test "a kind is only missed if it can't be had along with the earlier ones that are caught" {
+  set_time_limit(120s)
+  (size, length, modulus) = each((10, 8, 10), (10, 16, 11), (6, 5, 6), (4, 10, 4))
+  check_count = if size == 4 { 2 } else { 1 }
+  labels = Kind.all.map(kind => "{kind.label}")
+  names: List<Text> = [each(labels), each(labels), each(labels)]
+  brief = Brief { ..brief_for(size, length, names, ["02"]), check_count, modulus }
+  (_, missed) = outcome(brief)
+
+  var caught = List<Kind>()
+  for kind in brief.concerns.kinds {
+    if not missed.has(kind) {
+      caught.push(kind)
+      continue
+    }
+
+    fewer = Brief { ..brief, concerns: Concerns { ..brief.concerns, kinds: caught + [kind] } }
+    expect not outcome(fewer).1.is_empty()
+  }
+}
+
 test "look-alikes can be caught where other single mistakes can't" {
   brief = brief_for(10, 8, ["swap"], ["17", "068"])
   expect outcome(Brief { ..brief, check_count: 1, modulus: 10 }) == ([10], [])
