@@ -36,20 +36,50 @@ pub fn design(brief: Brief) -> Scheme {
     full_characters_complete(result)
   }
 
-  var best: (Scheme, List<Bool>)? = none
+  kinds = brief.concerns.kinds
+  var best = search(brief), caught = List<Kind>()
+  for rank, kind in kinds {
+    // The search may have given this kind up for fewer weaknesses of one that it still misses.
+    wanted = caught + [kind]
+    if best.misses[rank] and wanted != kinds {
+      retry = search(Brief { ..brief, concerns: Concerns { ..brief.concerns, kinds: wanted } })
+      if not retry.misses.has(true) { best = brief.judge(retry.scheme) }
+    }
+
+    if not best.misses[rank] { caught.push(kind) }
+  }
+
+  best.scheme
+}
+
+// A scheme, and whether it misses each kind in a brief.
+data Attempt { scheme: Scheme, misses: List<Bool> }
+
+fn Brief.judge(self, take scheme: Scheme) -> Attempt {
+  misses = @concerns.kinds.map(kind => {
+    not weaknesses(scheme, @concerns.look_alikes, kind, 1).is_empty()
+  })
+
+  Attempt { scheme, misses }
+}
+
+// Tries each number of checks and each modulus, until one catches every kind.
+fn search(brief: Brief) -> Attempt {
+  claim result.scheme.alphabet == brief.alphabet, result.scheme.length == brief.length
+  claim if brief.modulus is some(modulus) and modulus <= brief.alphabet.size() {
+    has_full_check_characters(result.scheme)
+  }
+
+  var best: Attempt? = none
   for check_count in brief.check_counts() {
     for modulus in brief.moduli() {
-      scheme = propose(brief, check_count, modulus)
-      misses = brief.concerns.kinds.map(kind => {
-        not weaknesses(scheme, brief.concerns.look_alikes, kind, 1).is_empty()
-      })
-
-      if not misses.has(true) { return scheme }
-      if best is not some((_, fewest)) or misses < fewest { best = (scheme, misses) }
+      attempt = brief.judge(propose(brief, check_count, modulus))
+      if not attempt.misses.has(true) { return attempt }
+      if best is not some(other) or attempt.misses < other.misses { best = attempt }
     }
   }
 
-  (best else panic("there's always a check count and a modulus to try")).0
+  best else panic("there's always a check count and a modulus to try")
 }
 
 fn Brief.check_counts(self) -> List<CheckCount> {
