@@ -1,5 +1,6 @@
 import ./mistakes { LookAlikes }
 import ./samples { valid_codes }
+import ./search { Slot, readings }
 
 fn brief_for(size: Size, length: Length, names: List<Text>, groups: List<Text> = []) -> Brief {
   alphabet = Alphabet.parse("0123456789ABCDEFGHIJKLMNOPQRSTUVWXYZ".first_bytes(size))
@@ -85,6 +86,11 @@ test "the shortest code has one check, and the largest modulus works" {
   expect design(brief_for(10, 2, ["all"])).checks.size == 1
   expect outcome(Brief { ..brief_for(10, 4, ["single"]), check_count: 2, modulus: 1_000_000_000 })
     == ([1_000_000_000, 1_000_000_000], [])
+}
+
+test "a modulus of 97 leaves more codes than the one that's all zeros" {
+  scheme = design(Brief { ..brief_for(10, 10, ["all"]), modulus: 97 })
+  expect readings(scheme, List.filled(10, Slot.unknown), 1000).size == 1000
 }
 
 test "the share of bodies that can be completed is close to the true one" {
