@@ -93,6 +93,46 @@ test "a modulus of 97 leaves more codes than the one that's all zeros" {
   expect readings(scheme, List.filled(10, Slot.unknown), 1000).size == 1000
 }
 
+// Counts the valid codes, by how many ways there are to reach each pair of remainders.
+fn count_valid(scheme: Scheme) -> Int {
+  (first, last) = (scheme.first_check(), scheme.last_check())
+  var ways = Map.of_pairs([((0, 0), 1)])
+  for at in 0..scheme.length {
+    var next = Map<(Int, Int), Int>()
+    for (a, b), count in ways {
+      for value in 0..scheme.alphabet.size() {
+        sums = (a + first.weights[at] * value, b + last.weights[at] * value)
+        next.get_or_insert((sums.0 % first.modulus, sums.1 % last.modulus), 0) += count
+      }
+    }
+
+    ways = next
+  }
+
+  ways[(0, 0)]
+}
+
+test "a design has at least half of the codes that its moduli leave room for" {
+  set_time_limit(120s)
+  (size, length) = each((4, 16), (10, 8), (10, 12), (36, 8))
+  (check_count, modulus) = each(
+    (1, size + 1),
+    (1, 2 * size),
+    (1, 97),
+    (1, 1000),
+    (1, 10_007),
+    (2, size + 1),
+    (2, 2 * size - 1),
+    (2, 2 * size),
+    (2, 97),
+    (2, 100),
+  )
+
+  names: List<Text> = [each("single", "all")]
+  scheme = design(Brief { ..brief_for(size, length, names), check_count, modulus })
+  expect 2 * count_valid(scheme) >= size.pow(length) / modulus.pow(check_count)
+}
+
 test "the share of bodies that can be completed is close to the true one" {
   modulus = each(2, 6, 7, 11, 23, 97)
   check_count = each(1, 2)
