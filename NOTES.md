@@ -31,6 +31,8 @@
   An unknown field is refused.
 - Left to itself, `design` tries moduli from the alphabet's size to just under twice that. It breaks
   ties in favor of kinds that weren't listed, and the same request always gives the same scheme.
+- With a `--modulus` of twice the alphabet's size or more, `design` uses large, scattered weights
+  unless small ones complete about as many bodies: size / modulus of them, for each check.
 - A design that misses a kind is still saved, and exits with 1.
 - A valid code is any that passes the checks, printed or not. With a modulus below the alphabet's
   size, several share a body, and `complete` gives the first in the alphabet's order.

@@ -105,6 +105,11 @@ pub fn usable_percent(scheme: Scheme) -> Int? {
 
   if is_sure_to_complete(scheme) { return none }
 
+  (count_completed(scheme) * 100 + sample_size / 2) / sample_size
+}
+
+// Tries to complete `sample_size` random bodies.
+fn count_completed(scheme: Scheme) -> Int {
   size = scheme.alphabet.size()
   var rng = random.new(0), usable = 0
   for _ in 0..sample_size {
@@ -112,7 +117,18 @@ pub fn usable_percent(scheme: Scheme) -> Int? {
     if complete(scheme, body) is not none { usable += 1 }
   }
 
-  (usable * 100 + sample_size / 2) / sample_size
+  usable
+}
+
+// With fewer successes than this, a sample says too little about their share.
+const min_measurable = 50
+
+// Evenly spread sums would let each check complete size / modulus of the bodies. This asks for
+// three quarters of that.
+fn has_fair_share(scheme: Scheme, modulus: Modulus) -> Bool {
+  fair = (F64(scheme.alphabet.size()) / F64(modulus)).powi(scheme.checks.size)
+  usable = count_completed(scheme)
+  usable >= min_measurable and F64(usable) >= 0.75 * fair * F64(sample_size)
 }
 
 // A position's weight in each check. With only one check, the second is 0.
@@ -122,8 +138,25 @@ data Column { first: Weight, second: Weight }
 // cost beside all of those that have been chosen.
 data Candidate { column: Column, far_costs: List<Int> }
 
-// Chooses a column for each position, from right to left.
+// Small weights tend to catch more. But their sums may seldom reach a large modulus, which would
+// leave hardly any valid codes.
 fn propose(brief: Brief, check_count: CheckCount, modulus: Modulus) -> Scheme {
+  claim result.alphabet == brief.alphabet, result.length == brief.length
+  claim if modulus <= brief.alphabet.size() { has_full_check_characters(result) }
+
+  scheme = choose_columns(brief, check_count, modulus, small_columns(check_count, modulus))
+  if modulus < 2 * brief.alphabet.size() or has_fair_share(scheme, modulus) { return scheme }
+
+  choose_columns(brief, check_count, modulus, scattered_columns(check_count, modulus))
+}
+
+// Chooses one of `columns` for each position, from right to left.
+fn choose_columns(
+  brief: Brief,
+  check_count: CheckCount,
+  modulus: Modulus,
+  columns: [Column],
+) -> Scheme {
   claim result.alphabet == brief.alphabet, result.length == brief.length
   claim if modulus <= brief.alphabet.size() { has_full_check_characters(result) }
 
@@ -135,7 +168,7 @@ fn propose(brief: Brief, check_count: CheckCount, modulus: Modulus) -> Scheme {
   for kind in Kind.all { priorities.push_unique(kind) }
 
   scorer = Scorer { size: brief.alphabet.size(), modulus, look_alikes: look_alike_shifts(brief) }
-  var candidates = columns_to_try(check_count, modulus).map(column => {
+  var candidates = columns.map(column => {
     Candidate { column, far_costs: List.filled(priorities.size, 0) }
   })
 
@@ -179,13 +212,24 @@ fn propose(brief: Brief, check_count: CheckCount, modulus: Modulus) -> Scheme {
 // This is every column, unless the modulus is so large that a sample of this size is plenty.
 const max_candidates = 65_536
 
-fn columns_to_try(check_count: CheckCount, modulus: Modulus) -> List<Column> {
+fn small_columns(check_count: CheckCount, modulus: Modulus) -> List<Column> {
   if check_count == 1 {
     return List.filled_by(min(modulus, max_candidates), first => Column { first, second: 0 })
   }
 
   side = min(modulus, max_candidates.isqrt())
   List.filled_by(side * side, index => Column { first: index / side, second: index % side })
+}
+
+// The seed is fixed so that the same brief always gets the same scheme.
+fn scattered_columns(check_count: CheckCount, modulus: Modulus) -> List<Column> {
+  var rng = random.new(0), columns = Set<Column>()
+  for _ in 0..max_candidates {
+    first = rng.below(modulus)
+    columns.add(Column { first, second: if check_count == 2 { rng.below(modulus) } else { 0 } })
+  }
+
+  columns.keys()
 }
 
 fn look_alike_shifts(brief: Brief) -> List<Int> {

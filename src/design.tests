@@ -93,6 +93,10 @@ test "a modulus of 97 leaves more codes than the one that's all zeros" {
   expect readings(scheme, List.filled(10, Slot.unknown), 1000).size == 1000
 }
 
+test "small weights are kept where they leave enough codes, since they catch more" {
+  expect outcome(Brief { ..brief_for(16, 24, ["all"]), modulus: 100 }) == ([100, 100], [])
+}
+
 // Counts the valid codes, by how many ways there are to reach each pair of remainders.
 fn count_valid(scheme: Scheme) -> Int {
   (first, last) = (scheme.first_check(), scheme.last_check())
