@@ -481,6 +481,15 @@ test "a share that rounds to none or to all isn't printed as that" with scenario
   })
 }
 
+test "design doesn't speak of bodies that can't be completed when there are none" with scenarios {
+  with_tool(() => {
+    result = run_command("design pairs --alphabet 01 --length 2 --modulus 3")
+    expect run_command("complete pairs 0 1") == yes("00\n11\n")
+    expect result.stdout.lines()[3]
+      == "All 10,000 random bodies that were tried can be completed, but that's no promise for others."
+  })
+}
+
 test "design refuses a bad brief, and saves nothing" with scenarios {
   with_tool(() => {
     expect run_command("design new --alphabet 0-9? --length 6")
