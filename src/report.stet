@@ -24,6 +24,7 @@ pub fn describe(scheme: Scheme) -> Text {
 
 pub fn describe_usable(scheme: Scheme) -> Text {
   claim if result.starts_with("Every") { can_complete_every_body(scheme) }
+  claim if result.ends_with("fit the rest.") { not can_complete_every_body(scheme) }
 
   estimate = usable_percent(scheme) else return "Every body can be completed."
   amount = match estimate {
