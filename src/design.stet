@@ -95,24 +95,34 @@ fn Brief.moduli(self) -> List<Modulus> {
   List.filled_by(size, extra => size + extra)
 }
 
-const sample_size = 10_000
+pub const sample_size = 10_000
 
-// Returns none if the scheme is sure to complete every body, and otherwise estimates the percentage
-// that it can. That's measured, since the sums of short codes are spread unevenly over the
-// remainders. The seed is fixed so that a design always gets the same report.
-pub fn usable_percent(scheme: Scheme) -> Int? {
-  claim if result is none { can_complete_every_body(scheme) }
+// How many of a scheme's bodies can be completed.
+pub type Usable = every_body | whole_sample | percent(Int)
 
-  if is_sure_to_complete(scheme) { return none }
+// Unless the scheme is sure to complete every body, this measures its share, since the sums of
+// short codes are spread unevenly over the remainders.
+pub fn usable_share(scheme: Scheme) -> Usable {
+  claim if result is :every_body { can_complete_every_body(scheme) }
+  claim if result is :percent(_) { not can_complete_every_body(scheme) }
 
-  (count_completed(scheme) * 100 + sample_size / 2) / sample_size
+  if is_sure_to_complete(scheme) { return :every_body }
+
+  usable = count_completed(scheme)
+  if usable == sample_size { return :whole_sample }
+  :percent((usable * 100 + sample_size / 2) / sample_size)
 }
 
-// Tries to complete `sample_size` random bodies.
+// Tries to complete `sample_size` random bodies. The seed is fixed so that a design always gets the
+// same report.
 fn count_completed(scheme: Scheme) -> Int {
+  claim if can_complete_every_body(scheme) { result == sample_size }
+
   size = scheme.alphabet.size()
   var rng = random.new(0), usable = 0
-  for _ in 0..sample_size {
+  for tried in 0..sample_size {
+    invariant if can_complete_every_body(scheme) { usable == tried }
+
     body = List.filled_by(scheme.body_length(), _ => rng.below(size))
     if complete(scheme, body) is not none { usable += 1 }
   }

@@ -143,7 +143,7 @@ test "the share of bodies that can be completed is close to the true one" {
   scheme = design(Brief { ..brief_for(6, 5, []), check_count, modulus })
   usable = count_usable(scheme)
   all = 6.pow(5 - check_count)
-  if usable_percent(scheme) is some(estimate) {
+  if usable_share(scheme) is :percent(estimate) {
     // The sample's error and the rounding come to under 2 points.
     expect usable < all and (estimate * all - usable * 100).abs() < 2 * all
   } else {
@@ -159,7 +159,7 @@ test "a design promises every body exactly when its modulus is within the alphab
   (size, length, check_count) = (each(2..=5), each(3, 4), each(1, 2))
   modulus = each(2..=size + 1)
   scheme = design(Brief { ..brief_for(size, length, ["all"]), check_count, modulus })
-  expect (usable_percent(scheme) is none) == (modulus <= size)
+  expect (usable_share(scheme) is :every_body) == (modulus <= size)
   if modulus <= size {
     expect count_usable(scheme) == size.pow(length - check_count)
   }
@@ -170,5 +170,5 @@ test "a small modulus isn't enough for the promise, if a check character's weigh
   check = Check { modulus: 10, weights: [1, 1, 2] }
   scheme = Scheme { alphabet: Alphabet.parse("0-9"), length: 3, checks: [check] }
   expect count_usable(scheme) == 50
-  expect usable_percent(scheme) is some(48..=52)
+  expect usable_share(scheme) is :percent(48..=52)
 }

@@ -2,7 +2,7 @@
 import unicode
 import ./audit { Weakness, is_caught, shows, slips_through, weaknesses }
 import ./codes { can_complete_every_body }
-import ./design { usable_percent }
+import ./design { sample_size, usable_share }
 import ./divisors { factor_at }
 import ./mistakes { Kind, LookAlikes, Place }
 import ./scheme { Scheme }
@@ -26,11 +26,15 @@ pub fn describe_usable(scheme: Scheme) -> Text {
   claim if result.starts_with("Every") { can_complete_every_body(scheme) }
   claim if result.ends_with("fit the rest.") { not can_complete_every_body(scheme) }
 
-  estimate = usable_percent(scheme) else return "Every body can be completed."
-  amount = match estimate {
-    0 => "Under 1%"
-    100 => "Over 99%"
-    else => "About {estimate}%"
+  amount = match usable_share(scheme) {
+    :every_body => return "Every body can be completed."
+    :whole_sample => {
+      tried = "All {sample_size.with_commas()} random bodies that were tried"
+      return "{tried} can be completed, but that's no promise for others."
+    }
+    :percent(0) => "Under 1%"
+    :percent(100) => "Over 99%"
+    :percent(estimate) => "About {estimate}%"
   }
 
   "{amount} of random bodies can be completed. No check characters fit the rest."
