@@ -399,6 +399,13 @@ fn load(file: cli.File) -> SchemeFile {
 }
 
 fn save(file: cli.File, contents: SchemeFile) {
+  // It only succeeds by writing the bytes that `scheme_reads_back` is about.
+  claim if succeeds {
+    any scheme_file.encode(encoded) returned text {
+      encoded == contents and any io.save_new(_, written) returned _ { written == text.bytes }
+    }
+  }
+
   io.save_new(file.path(), scheme_file.encode(contents)) catch e {
     advice = if e.reason is :exists {
       ". Printed codes may depend on it, so choose another name"
