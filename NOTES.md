@@ -5,6 +5,10 @@
   size, such as 11 for digits, and then no check character fits some bodies. Prize codes are drawn
   at random, so `design` accepts that before it spends a second character, and says how many are
   lost. If every serial number must get a code, give the alphabet's size as `--modulus`.
+- **Should `design` refuse a scheme with too few codes?** A short code with a large modulus may have
+  only one, as `--alphabet 0-9 --length 4 --modulus 1000000000` does, and then every kind is caught.
+  It's saved, with exit code 0, and the only warning is the share of bodies. The alternative is an
+  option for the number of codes that are needed.
 
 ## Rules that must always hold
 1. A kind of mistake is called caught only if no instance of it can pass.
@@ -43,5 +47,7 @@
 - A code has at most 1,000 characters, and a modulus or a weight is at most a billion in size, which
   keeps the search on the stack and sums within 64 bits.
 - Time and memory grow with the product of the moduli. Ordinary schemes take under a second, and
-  designing 1,000 characters against every kind takes about 45 s. Examining `double` with a modulus
-  in the millions, or with thousands of characters in the alphabet, can take many minutes or more.
+  designing 1,000 characters against every kind takes about 45 s. Examining `double` can take many
+  minutes or more with thousands of characters in the alphabet, or where a modulus in the thousands
+  has such small weights that hardly any code is valid. So can repairing many smudges where the
+  product is near a billion or more.

@@ -55,3 +55,7 @@ if [ -w /dev/full ]; then
   expect_equal "$code" 2
   expect_equal "$(tail -n 1 err)" "prizecode: the output couldn't all be written"
 fi
+
+# A pipe that's closed early ends it quietly, as it does other commands, and never with a yes or a no.
+{ "$PROGRAM" check caps < codes || echo $? > status; } | head -n 1 > out
+expect_equal "$(cat status)" 141
