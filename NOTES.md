@@ -1,24 +1,22 @@
 # Notes
 
 ## Open questions
-- **May some bodies go unused?** The best single check often needs a modulus above the alphabet's
-  size, such as 11 for digits, and then no check character fits some bodies. Prize codes are drawn
-  at random, so `design` accepts that before it spends a second character, and says how many are
-  lost. If every serial number must get a code, give the alphabet's size as `--modulus`.
-- **Should `design` refuse a scheme with too few codes?** A short code with a large modulus may have
-  only one, as `--alphabet 0-9 --length 4 --modulus 1000000000` does, and then every kind is caught.
-  It's saved, with exit code 0, and the only warning is the share of bodies. The alternative is an
-  option for the number of codes that are needed.
+None.
 
 ## Rules that must always hold
 1. A kind of mistake is called caught only if no instance of it can pass.
 2. Every weakness comes with two valid codes that show it.
-3. A smudged code is repaired only when exactly one reading fits.
+3. A smudged code is repaired only when exactly one reading fits. With `--printed`, only printed codes
+   are readings, and it's repaired exactly when one of them alone fits.
 4. Every reading that's listed is valid and agrees with what's legible, and none is left out
    without saying so.
 5. A completed code is valid, and begins with the body that I gave.
 6. A scheme that's been saved is never overwritten, since printed codes depend on it.
 7. If `design` says "Every body can be completed.", then `complete` gives every body a code.
+8. A run that's saved has exactly the number of codes that I asked for, all valid, none twice, and
+   none that I said was printed.
+9. A saved run is never overwritten.
+10. With `--printed`, a code is called valid, or given as a reading, only if it was printed.
 
 ## Other rules that a user would notice
 - An alphabet has at least two visible characters, none twice, and no space, `-`, `,`, `?`, `[` or `]`.
@@ -28,8 +26,8 @@
   characters, as Σ is of σ and ς, is refused and not guessed.
 - Inside `[…]` and in a group of look-alikes, a hyphen is refused, since it might be meant as a range.
 - Look-alikes have to be in the alphabet. Any other character is always refused when it's typed.
-- `--mistakes` and `--look-alikes` can be given more than once, and their lists add up. Any other
-  option is refused if it's repeated.
+- `--mistakes`, `--look-alikes` and `--printed` can be given more than once, and they add up. Any
+  other option is refused if it's repeated.
 - Giving look-alikes adds `look-alike` as the last kind. Asking for that kind without any is refused.
 - A scheme's file keeps its `mistakes` and `look_alikes`, which `audit` uses unless it's given others.
   An unknown field is refused.
@@ -38,9 +36,18 @@
 - With a `--modulus` of twice the alphabet's size or more, `design` uses large, scattered weights
   unless small ones complete about as many bodies: size / modulus of them, for each check.
 - A design that misses a kind is still saved, and exits with 1.
-- A valid code is any that passes the checks, printed or not. With a modulus below the alphabet's
-  size, several share a body, and `complete` gives the first in the alphabet's order.
-- `repair` of a valid code with no smudges prints that code. It never changes a legible character.
+- Some bodies may have no code, and `design` doesn't refuse a scheme for having few codes.
+- Without `--printed`, a valid code is any that passes the checks. With a modulus below the alphabet's
+  size, several share a body, and `complete` gives the first in the alphabet's order. `draw` gives only
+  that one, and it's still left if another with the same body was printed.
+- `repair` of a valid code with no smudges prints that code, unless `--printed` is given and doesn't
+  have it. It never changes a legible character.
+- `draw` takes 1 to 10,000,000 codes from those that are left, each equally likely, in a random order
+  that can't be predicted. If too few are left, it says exactly how many, and saves nothing. It may give
+  up only where under 1% of bodies can be completed.
+- `draw` refuses a RUN that exists before it looks at how many codes are left.
+- A `--printed` file that can't be read, or has a line that isn't a valid code, is refused before
+  anything is answered or saved. An empty one means that nothing was printed, so no code is valid.
 - `check` exits with 2 if it's given no code at all, and so does `-h` or `--help` after a scheme, since
   a script could take 0 for a valid code. `complete` with no bodies prints nothing, and exits with 0.
 - Lists of weaknesses and of readings stop at 20 unless `--limit` says otherwise.
