@@ -13,6 +13,13 @@ pub BadBrackets is Shown {
   }
 }
 
+pub type CodeSet = Set<List<Int>>
+
+// `printed` is none where there's no record of what was printed, and then any code may have been.
+pub spec fn may_be_printed(printed: CodeSet?, code: [Int]) -> Bool {
+  if printed is some(record) { record.has(code) } else { true }
+}
+
 // What it means for a code to agree with a damaged one, as that was typed.
 pub spec fn agrees(alphabet: Alphabet, typed: [Char], code: [Int]) -> Bool {
   decreases typed.size

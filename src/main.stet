@@ -4,7 +4,9 @@ import io
 import system
 import ./alphabet { Alphabet }
 import ./audit { is_caught }
-import ./codes { can_complete_every_body, completes, could_be, is_body, is_well_formed }
+import ./codes {
+  CodeSet, can_complete_every_body, completes, could_be, is_body, is_well_formed, may_be_printed,
+}
 import ./concerns { Concerns }
 import ./design { Brief, CheckCount, Length }
 import ./report
@@ -21,7 +23,7 @@ type Command =
   // add the check characters to each body, or to each line of input
   | complete(scheme: cli.File, bodies: List<Text>)
   // test each code, or each line of input
-  | check(scheme: cli.File, codes: List<Text>)
+  | check(scheme: cli.File, codes: List<Text>, CheckOptions)
   // solve for smudged characters, written as ? or as [8B]
   | repair(scheme: cli.File, code: Text, RepairOptions)
 
@@ -41,6 +43,10 @@ data AuditOptions {
   mistakes: List<Text>,          // the kinds to examine, in place of the scheme's own
   look_alikes: List<Text>,       // groups such as 0OQ,8B, in place of the scheme's own
   limit: Limit = default_limit,  // list at most this many weaknesses of each kind
+}
+
+data CheckOptions {
+  printed: List<cli.File>,  // accept only the codes in these files
 }
 
 data RepairOptions {
@@ -64,6 +70,7 @@ AuditOptions is cli.Cli {
   mistakes as "--mistakes KINDS", look_alikes as "--look-alikes GROUPS"
 }
 
+CheckOptions is cli.Cli { printed as "--printed FILE" }
 RepairOptions is cli.Cli
 
 // Each command answers a question, and the exit code gives the answer.
@@ -80,7 +87,11 @@ spec fn exits_with(is_yes: Bool, exit_code: u8) -> Bool {
 // The command couldn't answer, because of something that it was given.
 data Refusal { message: Text }
 
-type CodeError = wrong_length(actual: Int, expected: Int) | fails_check | no_completion
+type CodeError =
+  | wrong_length(actual: Int, expected: Int)
+  | fails_check
+  | never_printed
+  | no_completion
 
 CodeError is Shown {
   fn text(self) -> Text {
@@ -88,6 +99,7 @@ CodeError is Shown {
       :wrong_length(actual, expected) =>
         "it has {actual.with_noun("character", "characters")} instead of {expected}"
       :fails_check => "it fails the check"
+      :never_printed => "it was never printed"
       :no_completion => "no check characters fit it"
     }
   }
@@ -98,7 +110,7 @@ spec fn printed_lines() -> [Text] { Console.print.calls.map(call => call.args.t)
 
 fn main() -> u8 {
   // A scheme is never overwritten or removed.
-  claim never uses files except [io.read, io.save_new]
+  claim never uses files except [files.read, io.save_new]
 
   // An audit or a design exits with 0 only if no mistake of the kinds that it lists can pass.
   claim every print_verdicts(scheme, concerns, _) returned _ {
@@ -107,7 +119,7 @@ fn main() -> u8 {
 
   claim every repair_code(_, _, _) returned given { exits_with(given == :yes, result) }
   claim every complete_codes(_, _) returned given { exits_with(given == :yes, result) }
-  claim every check_codes(_, _) returned given { exits_with(given == :yes, result) }
+  claim every check_codes(_, _, _) returned given { exits_with(given == :yes, result) }
 
   command = cli.read<Command>("prizecode", reject_repeats: true, prints_help: false) catch e {
     exit_code = cli.report(e)
@@ -135,7 +147,10 @@ fn run(command: Command) -> Answer {
     :design(file, options) => design_scheme(file, options)
     :audit(file, options) => audit_scheme(load(file), options)
     :complete(file, bodies) => complete_codes(load(file).scheme, bodies)
-    :check(file, typed) => check_codes(load(file).scheme, typed)
+    :check(file, typed, options) => {
+      scheme = load(file).scheme
+      check_codes(scheme, load_printed(scheme, options.printed), typed)
+    }
     :repair(file, typed, options) => repair_code(load(file).scheme, typed, options.limit)
   }
 }
@@ -259,7 +274,7 @@ fn complete_code(scheme: Scheme, typed: Str) -> List<Int> {
   codes.complete(scheme, body) else fail CodeError.no_completion
 }
 
-fn check_codes(scheme: Scheme, operands: [Text]) -> Answer {
+fn check_codes(scheme: Scheme, printed: CodeSet?, operands: [Text]) -> Answer {
   claim if succeeds { (result == :no) == (print_validity returned :no) }
 
   // A script may pay a prize for a yes, so there has to be a valid code behind it.
@@ -267,7 +282,7 @@ fn check_codes(scheme: Scheme, operands: [Text]) -> Answer {
 
   var answer = Answer.yes, has_checked = false
   for_each_input(operands, typed => {
-    if print_validity(scheme, typed) == :no { answer = :no }
+    if print_validity(scheme, printed, typed) == :no { answer = :no }
     has_checked = true
   })
 
@@ -275,14 +290,16 @@ fn check_codes(scheme: Scheme, operands: [Text]) -> Answer {
   answer
 }
 
-fn print_validity(scheme: Scheme, typed: Str) -> Answer {
+fn print_validity(scheme: Scheme, printed: CodeSet?, typed: Str) -> Answer {
   claim (result == :yes) == any code: List<Int> {
-    scheme.is_valid(code) and scheme.alphabet.reads_as(typed, code)
+    scheme.is_valid(code)
+      and scheme.alphabet.reads_as(typed, code)
+      and may_be_printed(printed, code)
   }
 
   claim printed_lines() is [line] and line.ends_with(": valid") == (result == :yes)
 
-  check_code(scheme, typed) catch e {
+  check_code(scheme, printed, typed) catch e {
     Console.print("{printable(typed)}: invalid, {e}")
     return :no
   }
@@ -291,10 +308,20 @@ fn print_validity(scheme: Scheme, typed: Str) -> Answer {
   :yes
 }
 
-fn check_code(scheme: Scheme, typed: Str) {
+fn check_code(scheme: Scheme, printed: CodeSet?, typed: Str) {
+  code = read_valid_code(scheme, typed)
+  if printed is some(record) and not record.has(code) { fail CodeError.never_printed }
+}
+
+fn read_valid_code(scheme: Scheme, typed: Str) -> List<Int> {
+  claim if succeeds {
+    scheme.is_valid(result) and scheme.alphabet.reads_as(typed, result)
+  }
+
   code = scheme.alphabet.read(typed)
   require_length(code.size, scheme.length)
   if not scheme.accepts(code) { fail CodeError.fails_check }
+  code
 }
 
 const more_readings = "Not repaired: more readings fit than these. Raise --limit to see them."
@@ -396,6 +423,32 @@ fn require_length(actual: Int, expected: Int) {
 fn load(file: cli.File) -> SchemeFile {
   bytes = io.read(file.path()) catch e { fail Refusal { message: "{e.unquoted()}" } }
   scheme_file.decode(bytes) catch e { fail Refusal { message: "{file.text()}: {e}" } }
+}
+
+// Returns the codes in all of these files, or none if there are no files.
+fn load_printed(scheme: Scheme, files: [cli.File]) -> CodeSet? {
+  claim if succeeds { (result is none) == files.is_empty() }
+
+  if files.is_empty() { return none }
+
+  var printed: CodeSet = Set()
+  for file in files {
+    var line_number = 0
+    io.reader(file.path()).each_line(line => {
+      line_number += 1
+      text = line.utf8_lossy()
+      if not text.is_blank() { printed.put(read_valid_code(scheme, text)) }
+    }) catch e {
+      fail Refusal {
+        message: match e {
+          io.Error(problem) => "{problem.unquoted()}"
+          else => "{file.text()}: line {line_number}: {e}"
+        },
+      }
+    }
+  }
+
+  printed
 }
 
 fn save(file: cli.File, contents: SchemeFile) {

@@ -536,3 +536,57 @@ test "whatever fails, a scheme is saved whole or not at all" with scenarios {
     "audit new",
   ]))
 }
+
+const caps =
+  `{"alphabet": "0-9A-Z", "checks": [{"modulus": 37, "weights": [10,9,8,7,6,5,4,3,2,1]}]}`
+
+fn with_caps(scene: fn()) {
+  with_tool(() => {
+    write_file("caps", caps)
+    write_file("may", "Z9Z8Y7X6W1\nSUMMER027S\nK7Q2M9XB4G\n")
+    write_file("june", "4HT5N2P8DJ\nk7q2m-9xb4g\n")
+    write_file("empty", "")
+    scene()
+  })
+}
+
+test "check accepts only printed codes, and gives its other reasons first" with scenarios {
+  input = "summer-027s\n0000000000\nSUMMRE027S\nAB\n4HT5N2P8DJ\n"
+  with_caps(() => {
+    expect run_command("check caps --printed may --printed june", input: input) == no("""
+      summer-027s: valid
+      0000000000: invalid, it was never printed
+      SUMMRE027S: invalid, it fails the check
+      AB: invalid, it has 2 characters instead of 10
+      4HT5N2P8DJ: valid
+
+      """)
+    expect run_command("check caps --printed june -- K7Q2M9XB4G") == yes("K7Q2M9XB4G: valid\n")
+    expect run_command("check caps SUMMER027S --printed {each("june", "empty")}")
+      == no("SUMMER027S: invalid, it was never printed\n")
+  })
+}
+
+test "a line of a printed file is read as check reads one" with scenarios {
+  untidy = "\u{feff}summer 027s\r\n \t\r\n\nK7Q2M\u{a0}9XB4G"
+  with_caps(() => {
+    write_file("untidy", untidy)
+    expect run_command("check caps", input: untidy).exit_code == 0
+    expect run_command("check caps --printed untidy SUMMER027S K7Q2M9XB4G").exit_code == 0
+  })
+}
+
+test "a printed file that's missing or wrong is refused before any answer" with scenarios {
+  command = "check caps SUMMER027S --printed may --printed"
+  with_caps(() => {
+    expect run_command("{command} absent") == refused("absent: no such file or folder")
+    expect run_command("{command} .").exit_code == 2
+
+    write_file("bad", "SUMMER027S\n\nSUMMRE027S\n")
+    expect run_command("{command} bad") == refused("bad: line 3: it fails the check")
+    write_file("bad", "-\n")
+    expect run_command("{command} bad") == refused("bad: line 1: it has 0 characters instead of 10")
+    write_file("bad", concat(["\r\nSUMMER027S", [0xff]]))
+    expect run_command("{command} bad") == refused("bad: line 2: '\u{fffd}' isn't in the alphabet")
+  })
+}
