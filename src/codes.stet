@@ -38,9 +38,11 @@ pub spec fn agrees(alphabet: Alphabet, typed: [Char], code: [Int]) -> Bool {
     and agrees(alphabet, typed[close + 1..], code[1..])
 }
 
-// A valid code that agrees with what was typed.
-pub spec fn could_be(scheme: Scheme, typed: Str, code: [Int]) -> Bool {
-  scheme.is_valid(code) and agrees(scheme.alphabet, typed.chars.remaining(), code)
+// A valid code that agrees with what was typed, and may have been printed.
+pub spec fn could_be(scheme: Scheme, printed: CodeSet?, typed: Str, code: [Int]) -> Bool {
+  scheme.is_valid(code)
+    and agrees(scheme.alphabet, typed.chars.remaining(), code)
+    and may_be_printed(printed, code)
 }
 
 // Each part is a separator, a ?, a character of the alphabet, or some of those characters in
@@ -118,33 +120,66 @@ pub type Repair =
   | ambiguous(List<List<Int>>)
   | too_many(List<List<Int>>)  // These are only the first of the readings.
 
+spec fn fits(scheme: Scheme, printed: CodeSet?, pattern: [Slot], code: [Int]) -> Bool {
+  is_reading(scheme, pattern, code) and may_be_printed(printed, code)
+}
+
 // Repairs a code if exactly one reading fits, and otherwise lists up to `limit` readings.
-pub fn repair(scheme: Scheme, pattern: [Slot], limit: Int) -> Repair {
+pub fn repair(scheme: Scheme, printed: CodeSet?, pattern: [Slot], limit: Int) -> Repair {
   require pattern.size == scheme.length, limit >= 1
   claim match result {
-    :repaired(only) => every code: List<Int> { is_reading(scheme, pattern, code) == (code == only) }
-    :no_reading => every code: List<Int> { not is_reading(scheme, pattern, code) }
+    :repaired(only) => every code: List<Int> {
+      fits(scheme, printed, pattern, code) == (code == only)
+    }
+    :no_reading => every code: List<Int> { not fits(scheme, printed, pattern, code) }
     :ambiguous(listed) => 2 <= listed.size <= limit
       and are_all_different(listed)
-      and every code: List<Int> { is_reading(scheme, pattern, code) == listed.has(code) }
+      and every code: List<Int> { fits(scheme, printed, pattern, code) == listed.has(code) }
     :too_many(listed) => listed.size == limit
       and are_all_different(listed)
-      and every code in listed { is_reading(scheme, pattern, code) }
-      and any code: List<Int> { is_reading(scheme, pattern, code) and not listed.has(code) }
+      and every code in listed { fits(scheme, printed, pattern, code) }
+      and any code: List<Int> {
+        fits(scheme, printed, pattern, code) and not listed.has(code)
+      }
   }
 
   // If what's legible is right, nobody is given a code other than the one that was printed.
-  claim every printed: List<Int> {
-    if is_reading(scheme, pattern, printed) and result is :repaired(code) { code == printed }
+  claim every meant: List<Int> {
+    if fits(scheme, printed, pattern, meant) and result is :repaired(code) { code == meant }
   }
 
   // Asking for one more shows whether the list is whole, even if the limit is 1.
-  found = readings(scheme, pattern, limit + 1)
+  found = if printed is some(record) {
+    printed_readings(scheme, record, pattern)
+  } else {
+    readings(scheme, pattern, limit + 1)
+  }
+
   match found {
     [] => :no_reading
     [only] => :repaired(only)
     else => if found.size <= limit { :ambiguous(found) } else { :too_many(found[..limit]) }
   }
+}
+
+// Returns the printed codes that are readings, in the alphabet's order. It goes through the printed
+// codes, since a few smudges can have far more readings than that.
+fn printed_readings(scheme: Scheme, printed: CodeSet, pattern: [Slot]) -> List<List<Int>> {
+  require pattern.size == scheme.length
+  claim are_all_different(result)
+  claim every code: List<Int> {
+    result.has(code) == (printed.has(code) and is_reading(scheme, pattern, code))
+  }
+
+  var found = List<List<Int>>()
+  for code in printed {
+    if scheme.accepts(code) and every at, value in code { pattern[at].allows(value) } {
+      found.push(code)
+    }
+  }
+
+  found.sort()
+  found
 }
 
 // A valid code whose body is what was typed.

@@ -50,6 +50,7 @@ data CheckOptions {
 }
 
 data RepairOptions {
+  printed: List<cli.File>,       // count only the codes in these files as readings
   limit: Limit = default_limit,  // list at most this many readings
 }
 
@@ -71,7 +72,7 @@ AuditOptions is cli.Cli {
 }
 
 CheckOptions is cli.Cli { printed as "--printed FILE" }
-RepairOptions is cli.Cli
+RepairOptions is cli.Cli { printed as "--printed FILE" }
 
 // Each command answers a question, and the exit code gives the answer.
 table Answer | exit_code: u8 {
@@ -117,7 +118,7 @@ fn main() -> u8 {
     exits_with(catches_all(scheme, concerns), result)
   }
 
-  claim every repair_code(_, _, _) returned given { exits_with(given == :yes, result) }
+  claim every repair_code(_, _, _, _) returned given { exits_with(given == :yes, result) }
   claim every complete_codes(_, _) returned given { exits_with(given == :yes, result) }
   claim every check_codes(_, _, _) returned given { exits_with(given == :yes, result) }
 
@@ -151,7 +152,10 @@ fn run(command: Command) -> Answer {
       scheme = load(file).scheme
       check_codes(scheme, load_printed(scheme, options.printed), typed)
     }
-    :repair(file, typed, options) => repair_code(load(file).scheme, typed, options.limit)
+    :repair(file, typed, options) => {
+      scheme = load(file).scheme
+      repair_code(scheme, load_printed(scheme, options.printed), typed, options.limit)
+    }
   }
 }
 
@@ -326,17 +330,17 @@ fn read_valid_code(scheme: Scheme, typed: Str) -> List<Int> {
 
 const more_readings = "Not repaired: more readings fit than these. Raise --limit to see them."
 
-fn repair_code(scheme: Scheme, typed: Str, limit: Limit) -> Answer {
+fn repair_code(scheme: Scheme, printed: CodeSet?, typed: Str, limit: Limit) -> Answer {
   // A smudged code is repaired when exactly one reading fits, and only then.
   claim if succeeds {
     (result == :yes) == any only: List<Int> {
-      every code: List<Int> { could_be(scheme, typed, code) == (code == only) }
+      every code: List<Int> { could_be(scheme, printed, typed, code) == (code == only) }
     }
   }
 
   // If what's legible is right, the repair is the code that's under the cap.
   claim every code: List<Int> {
-    if succeeds and result == :yes and could_be(scheme, typed, code) {
+    if succeeds and result == :yes and could_be(scheme, printed, typed, code) {
       printed_lines() is [line] and scheme.alphabet.spells(line, code)
     }
   }
@@ -349,20 +353,21 @@ fn repair_code(scheme: Scheme, typed: Str, limit: Limit) -> Answer {
   claim if succeeds and result == :no {
     every at in 1..printed_lines().size {
       any code: List<Int> {
-        could_be(scheme, typed, code) and lists(scheme, printed_lines()[at], code)
+        could_be(scheme, printed, typed, code) and lists(scheme, printed_lines()[at], code)
       }
     }
   }
 
   claim every code: List<Int> {
-    if succeeds and result == :no and could_be(scheme, typed, code) {
+    if succeeds and result == :no and could_be(scheme, printed, typed, code) {
       any line in printed_lines() { line == more_readings or lists(scheme, line, code) }
     }
   }
 
   // A code that's properly written, and has a reading, isn't refused.
   claim every code: List<Int> {
-    if is_well_formed(scheme.alphabet, typed.chars.remaining()) and could_be(scheme, typed, code) {
+    if is_well_formed(scheme.alphabet, typed.chars.remaining())
+        and could_be(scheme, printed, typed, code) {
       succeeds
     }
   }
@@ -371,20 +376,22 @@ fn repair_code(scheme: Scheme, typed: Str, limit: Limit) -> Answer {
     fail Refusal { message: "{printable(typed)}: {e}" }
   }
 
-  match codes.repair(scheme, pattern, limit) {
+  match codes.repair(scheme, printed, pattern, limit) {
     :repaired(code) => {
       Console.print(scheme.alphabet.spell(code))
       return :yes
     }
+    :no_reading if printed is not none => Console.print("Not repaired: no printed code fits.")
     :no_reading => Console.print("Not repaired: no reading fits, so a character was misread.")
     :ambiguous(readings) => {
       // Two readings show that no code is the only one.
-      prove could_be(scheme, typed, readings[0]) and could_be(scheme, typed, readings[1])
+      prove could_be(scheme, printed, typed, readings[0])
+        and could_be(scheme, printed, typed, readings[1])
       Console.print("Not repaired: {readings.size} readings fit.")
       print_readings(scheme, readings)
     }
     :too_many(readings) => {
-      prove could_be(scheme, typed, readings[0])
+      prove could_be(scheme, printed, typed, readings[0])
       Console.print(more_readings)
       print_readings(scheme, readings)
     }
@@ -407,7 +414,7 @@ spec fn lists(scheme: Scheme, line: Str, code: [Int]) -> Bool {
 fn read_pattern(scheme: Scheme, typed: Str) -> List<Slot> {
   claim if succeeds {
     every code: List<Int> {
-      is_reading(scheme, result, code) == could_be(scheme, typed, code)
+      is_reading(scheme, result, code) == could_be(scheme, none, typed, code)
     }
   }
 

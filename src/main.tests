@@ -590,3 +590,80 @@ test "a printed file that's missing or wrong is refused before any answer" with 
     expect run_command("{command} bad") == refused("bad: line 2: '\u{fffd}' isn't in the alphabet")
   })
 }
+
+test "repair counts only printed codes as readings" with scenarios {
+  repair = "repair caps --printed may --printed june"
+  first_three = "  4HT5N2P8DJ\n  K7Q2M9XB4G\n  SUMMER027S\n"
+  with_caps(() => {
+    expect run_command("{repair} K?Q?M???4G --limit 1") == yes("K7Q2M9XB4G\n")
+    expect run_command("{repair} {each("SUM?ER028S", "0000000000")}")
+      == no("Not repaired: no printed code fits.\n")
+    expect run_command("{repair} ?????????? --limit 3") == no("{more_readings}\n{first_three}")
+    expect run_command("{repair} ?????????? --limit 4")
+      == no("Not repaired: 4 readings fit.\n{first_three}  Z9Z8Y7X6W1\n")
+
+    expect run_command("repair caps SUMMER027S --printed empty")
+      == no("Not repaired: no printed code fits.\n")
+    expect run_command("{repair} SUMMER027S --printed caps")
+      == refused("caps: line 1: '\{' isn't in the alphabet")
+  })
+}
+
+// A line of a printed file: which valid code it has, in which case, and in which of two files.
+data PrintedLine { pick: u16, is_other_case: Bool, is_in_june: Bool }
+
+// Writes the files may and june, and returns their codes.
+fn write_printed(sample: Sample, lines: [PrintedLine]) -> List<List<Int>> {
+  valid = valid_codes(sample.scheme())
+  var may = "", june = "\n", printed = List<List<Int>>()
+  for line in lines {
+    code = valid[Int(line.pick) % valid.size]
+    edit file = if line.is_in_june { june } else { may }
+    file.add("{sample.type_in(code, line.is_other_case)}\n")
+    printed.push(code)
+  }
+
+  write_file("may", may)
+  write_file("june", june)
+  printed
+}
+
+test "with printed files, repair and check print what trying every code finds" (
+  sample: Sample,
+  lines: List<PrintedLine>,
+  pick: u16,
+  strokes: [Stroke; 5],
+  fewer: Digit,
+) with scenarios {
+  valid = valid_codes(sample.scheme())
+  smudged = sample.smudge(valid[Int(pick) % valid.size], strokes)
+  limit = fewer + 1
+  with_tool(() => {
+    write_file("sample", sample.file())
+    printed = write_printed(sample, lines)
+    options = "sample --printed may --printed june"
+
+    fitting = smudged.fitting.filter(code => printed.has(code))
+    listed = fitting.first_items(limit).map(code => "  {sample.spell(code)}\n").join("")
+    expect run_command("repair {options} {shlex.quote(smudged.typed)} --limit {limit}")
+      == match fitting {
+        [] => no("Not repaired: no printed code fits.\n")
+        [only] => yes("{sample.spell(only)}\n")
+        else => if fitting.size <= limit {
+          no("Not repaired: {fitting.size} readings fit.\n{listed}")
+        } else {
+          no("{more_readings}\n{listed}")
+        }
+      }
+
+    var codes = "", checked = yes("")
+    for code in valid {
+      verdict = if printed.has(code) { "valid" } else { "invalid, it was never printed" }
+      codes.add("{sample.spell(code)}\n")
+      checked.stdout.add("{sample.spell(code)}: {verdict}\n")
+      if not printed.has(code) { checked.exit_code = 1 }
+    }
+
+    expect run_command("check {options}", input: codes) == checked
+  })
+}
