@@ -63,14 +63,22 @@ fn SampleCheck.check(self, length: Size) -> Check {
   Check { modulus: 2 + @modulus, weights: List.filled_by(length, at => @weights[at] - 3) }
 }
 
-// Lists every valid code in order, by trying them all.
-pub fn valid_codes(scheme: Scheme) -> List<List<Int>> {
-  var codes: List<List<Int>> = [[]]
-  for _ in 0..scheme.length {
-    codes = codes.flat_map(code => List.filled_by(scheme.alphabet.size(), value => code + [value]))
+fn all_words(scheme: Scheme, length: Int) -> List<List<Int>> {
+  var words: List<List<Int>> = [[]]
+  for _ in 0..length {
+    words = words.flat_map(word => List.filled_by(scheme.alphabet.size(), value => word + [value]))
   }
 
-  codes.filter(code => scheme.checks.all(check => {
+  words
+}
+
+pub fn bodies(scheme: Scheme) -> List<List<Int>> {
+  all_words(scheme, scheme.length - scheme.checks.size)
+}
+
+// Lists every valid code in order, by trying them all.
+pub fn valid_codes(scheme: Scheme) -> List<List<Int>> {
+  all_words(scheme, scheme.length).filter(code => scheme.checks.all(check => {
     var sum = 0
     for at, value in code { sum += check.weights[at] * value }
     sum % check.modulus == 0

@@ -55,9 +55,9 @@ pub fn readings(scheme: Scheme, pattern: [Slot], limit: Int) -> List<List<Int>> 
 
 // All that matters about the start of a code: its length, and its remainders in the scheme's first
 // and last checks.
-data Progress { at: Size, first: Int, last: Int }
+pub data Progress { at: Size, first: Int, last: Int }
 
-fn Progress.after(self, scheme: Scheme, value: Int) -> Progress {
+pub fn Progress.after(self, scheme: Scheme, value: Int) -> Progress {
   require @at < scheme.length
 
   Progress {
