@@ -85,6 +85,12 @@ pub fn valid_codes(scheme: Scheme) -> List<List<Int>> {
   }))
 }
 
+// Lists the first valid code of each body that has one.
+pub fn completed_codes(scheme: Scheme) -> List<List<Int>> {
+  valid = valid_codes(scheme)
+  bodies(scheme).filter_map(body => valid.first_where(code => code[..body.size] == body))
+}
+
 // How a customer types one character of a code. Each number is taken modulo the alphabet's size.
 pub data Stroke { mark: Mark, is_other_case: Bool, gap: Gap }
 pub type Mark = right | wrong(Digit) | smudged | doubtful(Digit) | choices(Digit, List<Digit>)
