@@ -9,6 +9,7 @@ import ./codes {
 }
 import ./concerns { Concerns }
 import ./design { Brief, CheckCount, Length }
+import ./draw { Count, is_run }
 import ./report
 import ./scheme { Modulus, Scheme }
 import ./scheme_file { SchemeFile }
@@ -22,6 +23,8 @@ type Command =
   | audit(scheme: cli.File, AuditOptions)
   // add the check characters to each body, or to each line of input
   | complete(scheme: cli.File, bodies: List<Text>)
+  // save different random codes in a new file, one on each line
+  | draw(scheme: cli.File, run: cli.File, DrawOptions)
   // test each code, or each line of input
   | check(scheme: cli.File, codes: List<Text>, CheckOptions)
   // solve for smudged characters, written as ? or as [8B]
@@ -43,6 +46,11 @@ data AuditOptions {
   mistakes: List<Text>,          // the kinds to examine, in place of the scheme's own
   look_alikes: List<Text>,       // groups such as 0OQ,8B, in place of the scheme's own
   limit: Limit = default_limit,  // list at most this many weaknesses of each kind
+}
+
+data DrawOptions {
+  count: Count,             // how many codes
+  printed: List<cli.File>,  // leave out the codes in these files
 }
 
 data CheckOptions {
@@ -71,6 +79,7 @@ AuditOptions is cli.Cli {
   mistakes as "--mistakes KINDS", look_alikes as "--look-alikes GROUPS"
 }
 
+DrawOptions is cli.Cli { printed as "--printed FILE" }
 CheckOptions is cli.Cli { printed as "--printed FILE" }
 RepairOptions is cli.Cli { printed as "--printed FILE" }
 
@@ -110,7 +119,7 @@ CodeError is Shown {
 spec fn printed_lines() -> [Text] { Console.print.calls.map(call => call.args.t) }
 
 fn main() -> u8 {
-  // A scheme is never overwritten or removed.
+  // A scheme or a run is never overwritten or removed.
   claim never uses files except [files.read, io.save_new]
 
   // An audit or a design exits with 0 only if no mistake of the kinds that it lists can pass.
@@ -120,6 +129,7 @@ fn main() -> u8 {
 
   claim every repair_code(_, _, _, _) returned given { exits_with(given == :yes, result) }
   claim every complete_codes(_, _) returned given { exits_with(given == :yes, result) }
+  claim every draw_run(_, _, _, _) returned given { exits_with(given == :yes, result) }
   claim every check_codes(_, _, _) returned given { exits_with(given == :yes, result) }
 
   command = cli.read<Command>("prizecode", reject_repeats: true, prints_help: false) catch e {
@@ -148,6 +158,10 @@ fn run(command: Command) -> Answer {
     :design(file, options) => design_scheme(file, options)
     :audit(file, options) => audit_scheme(load(file), options)
     :complete(file, bodies) => complete_codes(load(file).scheme, bodies)
+    :draw(file, run_file, options) => {
+      scheme = load(file).scheme
+      draw_run(scheme, load_printed(scheme, options.printed) else Set(), options.count, run_file)
+    }
     :check(file, typed, options) => {
       scheme = load(file).scheme
       check_codes(scheme, load_printed(scheme, options.printed), typed)
@@ -276,6 +290,36 @@ fn complete_code(scheme: Scheme, typed: Str) -> List<Int> {
   body = scheme.alphabet.read(typed)
   require_length(body.size, scheme.body_length())
   codes.complete(scheme, body) else fail CodeError.no_completion
+}
+
+fn draw_run(scheme: Scheme, printed: CodeSet, count: Count, file: cli.File) -> Answer {
+  // The one thing that's saved has the codes that were asked for, and a yes means that it was
+  // saved.
+  claim never uses files except [files.read, save_run]
+  claim before save_run(_, alphabet, saved) {
+    alphabet == scheme.alphabet and is_run(scheme, printed, count, saved)
+  }
+
+  claim if succeeds {
+    if result == :yes { save_run returned _ } else { save_run never called }
+  }
+
+  // Saving would find this out too, but only after the wait, and only if there were enough codes.
+  is_taken = io.exists(file.path()) catch e { fail cannot_save(e, keep_run) }
+  if is_taken { fail cannot_save(io.error(file.path(), :exists), keep_run) }
+
+  drawing = draw.draw(scheme, printed, count) catch e { fail Refusal { message: "{e}" } }
+  match drawing {
+    :drawn(drawn) => {
+      save_run(file, scheme.alphabet, drawn)
+      Console.print("Drew {count} {if count == 1 { "code" } else { "codes" }}.")
+      :yes
+    }
+    :too_few(left) => {
+      Console.print("Not drawn: {count} wanted, {left} left.")
+      :no
+    }
+  }
 }
 
 fn check_codes(scheme: Scheme, printed: CodeSet?, operands: [Text]) -> Answer {
@@ -467,14 +511,22 @@ fn save(file: cli.File, contents: SchemeFile) {
   }
 
   io.save_new(file.path(), scheme_file.encode(contents)) catch e {
-    advice = if e.reason is :exists {
-      ". Printed codes may depend on it, so choose another name"
-    } else {
-      ""
-    }
-
-    fail Refusal { message: "{e.unquoted()}{advice}" }
+    fail cannot_save(e, "Printed codes may depend on it")
   }
+}
+
+const keep_run = "It may be the record of what was printed"
+
+fn save_run(file: cli.File, alphabet: Alphabet, drawn: [List<Int>]) {
+  var text = ""
+  for code in drawn { text.add("{alphabet.spell(code)}\n") }
+
+  io.save_new(file.path(), text) catch e { fail cannot_save(e, keep_run) }
+}
+
+fn cannot_save(problem: io.Error, why_keep: Str) -> Refusal {
+  advice = if problem.reason is :exists { ". {why_keep}, so choose another name" } else { "" }
+  Refusal { message: "{problem.unquoted()}{advice}" }
 }
 
 // Handles each operand, or if there are none, each line of standard input that isn't blank.
