@@ -47,7 +47,13 @@ pub fn Completer.complete(self, body: [Int]) -> List<Int>? {
   }
 
   ending = try @ending(progress)
-  body + ending
+
+  // A run keeps millions of these, and `body + ending` would leave each with room to grow.
+  List.filled_by(@scheme.length, at => if at < body.size {
+    body[at]
+  } else {
+    ending[at - body.size]
+  })
 }
 
 // Returns the first values, in the alphabet's order, that bring both remainders to 0.

@@ -55,13 +55,34 @@ fn try_random_bodies(completer: Completer, printed: CodeSet, count: Count) -> Li
     if tries > spare_tries + tries_per_completion * completions { fail GaveUp {} }
 
     tries += 1
-    for edit value in body { value = Random.below(size) }
+    randomize(edit body, size)
     code = completer.complete(body) else continue
     completions += 1
     if not printed.has(code) { run.put(code) }
   }
 
   run.into_list()
+}
+
+// Makes each body equally likely. One random number gives several values, as its digits in base
+// `size`, since asking for one takes far longer than the rest of a try.
+fn randomize(edit body: [Int], size: Size) {
+  var start = 0
+  while start < body.size {
+    var end = start, range = 1
+    while end < body.size and range.checked_mul(size) is some(wider) {
+      range = wider
+      end += 1
+    }
+
+    var number = Random.below(range)
+    for edit value in body[start..end] {
+      value = number % size
+      number /= size
+    }
+
+    start = end
+  }
 }
 
 // Shuffles the codes that are left as it finds them, and keeps only the first `count` places.
