@@ -1,24 +1,7 @@
 #!/bin/sh
 # Runs the built program, $PROGRAM, on a million codes, on the longest code and on a full disk.
 set -eu
-
-# Runs the program, saves what it prints in the files out and err, and checks its exit code.
-expect_exit() {
-  expected=$1
-  shift
-  code=0
-  "$PROGRAM" "$@" > out 2> err || code=$?
-  if [ "$code" != "$expected" ]; then
-    echo "$1 $2: expected exit code $expected, but got $code: $(head -n 3 err)"
-    exit 1
-  fi
-}
-
-expect_equal() {
-  [ "$1" = "$2" ] || { echo "expected '$2', but got '$1'"; exit 1; }
-}
-
-count() { grep -c -- "$1" "$2" || true; }
+. "$(dirname "$0")/helpers.sh"
 
 # Every one of a million bodies is either completed or reported, and all that are completed pass.
 expect_exit 0 design caps --alphabet 0-9A-Z --length 12 --mistakes all --look-alikes 0OQ,8B
@@ -47,6 +30,8 @@ expect_exit 1 audit long --mistakes double --limit 500
 awk '/->/ { print $6; print $7 }' out > witnesses
 expect_exit 0 check long < witnesses
 expect_equal "$(count ': valid$' out)" 1000
+expect_exit 0 draw long long-run --count 1000
+expect_exit 0 check long --printed long-run < long-run
 
 # Codes that couldn't be written aren't mistaken for bodies that were skipped.
 if [ -w /dev/full ]; then
