@@ -4,6 +4,7 @@ import unicode
 
 pub type Alphabet { symbols: List<Char>, letters: List<Char>, ignores_case: Bool }
   where symbols.size <= 0x110000  // There are no more characters than that.
+  claim @symbols.size >= 2
   claim every at, symbol in @symbols { not is_reserved(symbol) and not @symbols[..at].has(symbol) }
   claim @ignores_case == not (@symbols.any(unicode.is_upper) and @symbols.any(unicode.is_lower))
   claim @letters.size == @symbols.size,

@@ -2,7 +2,7 @@
 // less the printed ones.
 //
 // These win prizes, so every choice comes from the Random port, and never from a seeded generator.
-import ./codes { CodeSet }
+import ./codes { CodeSet, is_body }
 import ./completer { Completer }
 import ./scheme { Scheme }
 import ./search { are_all_different }
@@ -51,6 +51,9 @@ fn try_random_bodies(completer: Completer, printed: CodeSet, count: Count) -> Li
   body_count = size.checked_pow(body.size)  // This is none if there are too many to go through.
   var run: CodeSet = Set(), tries = 0, completions = 0
   while run.size < count {
+    invariant run.size <= count
+    invariant every code in run { completer.scheme.is_valid(code) and not printed.has(code) }
+
     if body_count is some(all) and tries >= all / 4 { return none }
     if tries > spare_tries + tries_per_completion * completions { fail GaveUp {} }
 
@@ -67,8 +70,13 @@ fn try_random_bodies(completer: Completer, printed: CodeSet, count: Count) -> Li
 // Makes each body equally likely. One random number gives several values, as its digits in base
 // `size`, since asking for one takes far longer than the rest of a try.
 fn randomize(edit body: [Int], size: Size) {
+  require size >= 1
+  claim every value in body { 0 <= value < size }
+
   var start = 0
   while start < body.size {
+    invariant start <= body.size, every at in 0..start { 0 <= body[at] < size }
+
     var end = start, range = 1
     while end < body.size and range.checked_mul(size) is some(wider) {
       range = wider
@@ -91,6 +99,11 @@ fn try_every_body(completer: Completer, printed: CodeSet, count: Count) -> Drawi
 
   var body = List.filled(completer.scheme.body_length(), 0), run = List<List<Int>>(), left = 0
   loop {
+    invariant is_body(completer.scheme, body), run.size == min(left, count), are_all_different(run)
+    invariant every code in run {
+      completer.scheme.is_valid(code) and not printed.has(code) and code[..body.size] < body
+    }
+
     if completer.complete(body) is some(code) and not printed.has(code) {
       left += 1
       place = Random.below(left)
@@ -110,6 +123,11 @@ fn try_every_body(completer: Completer, printed: CodeSet, count: Count) -> Drawi
 
 // Moves on to the next body in the alphabet's order. Returns false if this was the last.
 fn advance(edit body: [Int], size: Size) -> Bool {
+  claim if result { old body < body }
+  claim if every value in old body { 0 <= value < size } {
+    every value in body { 0 <= value < size }
+  }
+
   at = body.find_last_where(value => value < size - 1) else return false
   body[at] += 1
   for edit value in body[at + 1..] { value = 0 }

@@ -154,6 +154,19 @@ fn main() -> u8 {
 }
 
 fn run(command: Command) -> Answer {
+  // Each command goes by the printed codes that were loaded.
+  claim before check_codes(_, printed, _) {
+    last load_printed returned loaded and identical(loaded, printed)
+  }
+
+  claim before repair_code(_, printed, _, _) {
+    last load_printed returned loaded and identical(loaded, printed)
+  }
+
+  claim before draw_run(_, printed, _, _) {
+    last load_printed returned loaded and if loaded is some(record) { identical(record, printed) }
+  }
+
   match command {
     :design(file, options) => design_scheme(file, options)
     :audit(file, options) => audit_scheme(load(file), options)
@@ -431,8 +444,13 @@ fn repair_code(scheme: Scheme, printed: CodeSet?, typed: Str, limit: Limit) -> A
       // Two readings show that no code is the only one.
       prove could_be(scheme, printed, typed, readings[0])
         and could_be(scheme, printed, typed, readings[1])
+      prove every code: List<Int> {
+        if could_be(scheme, printed, typed, code) { readings.has(code) }
+      }
+
       Console.print("Not repaired: {readings.size} readings fit.")
       print_readings(scheme, readings)
+      prove every at, code in readings { lists(scheme, printed_lines()[at + 1], code) }
     }
     :too_many(readings) => {
       prove could_be(scheme, printed, typed, readings[0])
@@ -480,6 +498,15 @@ fn load(file: cli.File) -> SchemeFile {
 fn load_printed(scheme: Scheme, files: [cli.File]) -> CodeSet? {
   claim if succeeds { (result is none) == files.is_empty() }
 
+  // It has the code of each line that was read, and no others, and a bad line is never passed over.
+  claim if succeeds and result is some(loaded) {
+    every code: List<Int> {
+      loaded.has(code) == any read_valid_code(_, _) returned line_code { line_code == code }
+    }
+  }
+
+  claim if succeeds { read_valid_code never failed }
+
   if files.is_empty() { return none }
 
   var printed: CodeSet = Set()
@@ -518,10 +545,31 @@ fn save(file: cli.File, contents: SchemeFile) {
 const keep_run = "It may be the record of what was printed"
 
 fn save_run(file: cli.File, alphabet: Alphabet, drawn: [List<Int>]) {
+  claim if succeeds { io.save_new returned _ }
+  claim before io.save_new(_, written) {
+    any text: Text { written == text.bytes and has_lines(alphabet, text, drawn) }
+  }
+
   var text = ""
-  for code in drawn { text.add("{alphabet.spell(code)}\n") }
+  for at, code in drawn {
+    invariant has_lines(alphabet, text, drawn[..at])
+
+    text.add("{alphabet.spell(code)}\n")
+  }
 
   io.save_new(file.path(), text) catch e { fail cannot_save(e, keep_run) }
+}
+
+// The text has each code, spelled on a line of its own, and nothing else.
+spec fn has_lines(alphabet: Alphabet, text: Str, drawn: [List<Int>]) -> Bool {
+  decreases drawn.size
+
+  last = drawn.last() else return text.is_empty()
+  any earlier: Text, line: Text {
+    text == "{earlier}{line}\n"
+      and alphabet.spells(line, last)
+      and has_lines(alphabet, earlier, drawn[..drawn.size - 1])
+  }
 }
 
 fn cannot_save(problem: io.Error, why_keep: Str) -> Refusal {

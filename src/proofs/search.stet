@@ -1,13 +1,13 @@
 // Why the search finds every reading, though it skips dead ends and what the divisors rule out.
 part of search
 
-spec fn remainder_after(check: Check, remainder: Int, at: Int, value: Int) -> Int {
+pub spec fn remainder_after(check: Check, remainder: Int, at: Int, value: Int) -> Int {
   require 0 <= at < check.weights.size
 
   (remainder + check.weights[at] * value).floor_mod(check.modulus)
 }
 
-spec fn remainder_of(check: Check, prefix: [Int]) -> Int {
+pub spec fn remainder_of(check: Check, prefix: [Int]) -> Int {
   require prefix.size <= check.weights.size
 
   weighted_sum(check.weights, prefix).floor_mod(check.modulus)
@@ -98,7 +98,7 @@ spec fn Search.is_sound(self, puzzle: Puzzle) -> Bool {
     and every progress in @dead_ends { not puzzle.can_finish(progress) }
 }
 
-proof fn remainder_follows(check: Check, prefix: [Int], value: Int) {
+pub proof fn remainder_follows(check: Check, prefix: [Int], value: Int) {
   require prefix.size < check.weights.size
   claim remainder_of(check, prefix + [value])
     == remainder_after(check, remainder_of(check, prefix), prefix.size, value)
