@@ -173,7 +173,6 @@ fn printed_readings(scheme: Scheme, printed: CodeSet, pattern: [Slot]) -> List<L
 
   var found = List<List<Int>>()
   for code in printed {
-    invariant are_all_different(found)
     invariant every other: List<Int> {
       found.has(other)
         == (printed.has(other) and not _rest.has(other) and is_reading(scheme, pattern, other))

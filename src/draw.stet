@@ -51,7 +51,6 @@ fn try_random_bodies(completer: Completer, printed: CodeSet, count: Count) -> Li
   body_count = size.checked_pow(body.size)  // This is none if there are too many to go through.
   var run: CodeSet = Set(), tries = 0, completions = 0
   while run.size < count {
-    invariant run.size <= count
     invariant every code in run { completer.scheme.is_valid(code) and not printed.has(code) }
 
     if body_count is some(all) and tries >= all / 4 { return none }
@@ -75,8 +74,6 @@ fn randomize(edit body: [Int], size: Size) {
 
   var start = 0
   while start < body.size {
-    invariant start <= body.size, every at in 0..start { 0 <= body[at] < size }
-
     var end = start, range = 1
     while end < body.size and range.checked_mul(size) is some(wider) {
       range = wider

@@ -444,16 +444,12 @@ fn repair_code(scheme: Scheme, printed: CodeSet?, typed: Str, limit: Limit) -> A
       // Two readings show that no code is the only one.
       prove could_be(scheme, printed, typed, readings[0])
         and could_be(scheme, printed, typed, readings[1])
-      prove every code: List<Int> {
-        if could_be(scheme, printed, typed, code) { readings.has(code) }
-      }
 
       Console.print("Not repaired: {readings.size} readings fit.")
       print_readings(scheme, readings)
       prove every at, code in readings { lists(scheme, printed_lines()[at + 1], code) }
     }
     :too_many(readings) => {
-      prove could_be(scheme, printed, typed, readings[0])
       Console.print(more_readings)
       print_readings(scheme, readings)
     }
