@@ -42,12 +42,13 @@ None.
   that one, and it's still left if another with the same body was printed.
 - `repair` of a valid code with no smudges prints that code, unless `--printed` is given and doesn't
   have it. It never changes a legible character.
-- `draw` takes 1 to 10,000,000 codes from those that are left, each equally likely, in a random order
-  that can't be predicted. If too few are left, it says exactly how many, and saves nothing. It may give
-  up only where under 1% of bodies can be completed.
-- `draw` refuses a RUN that exists before it looks at how many codes are left.
-- A `--printed` file that can't be read, or has a line that isn't a valid code, is refused before
-  anything is answered or saved. An empty one means that nothing was printed, so no code is valid.
+- `draw` gives up once it has tried 100,000 random bodies more than 200 for each one that could be
+  completed. So it never gives up on a scheme with 400,000 bodies or fewer.
+- `draw` refuses a RUN that exists before it looks at how many codes are left. It prints its numbers
+  without commas. If `Drew …` can't be printed, it exits with 2, but the run has been saved.
+- `draw` knows only the runs that `--printed` names, so two that are drawn at once may share a code.
+- A run gets the same permissions as any new file, though it holds real prize codes.
+- An empty `--printed` file means that nothing was printed, so with that alone no code is valid.
 - `check` exits with 2 if it's given no code at all, and so does `-h` or `--help` after a scheme, since
   a script could take 0 for a valid code. `complete` with no bodies prints nothing, and exits with 0.
 - Lists of weaknesses and of readings stop at 20 unless `--limit` says otherwise.
@@ -58,3 +59,7 @@ None.
   minutes or more with thousands of characters in the alphabet, or where a modulus in the thousands
   has such small weights that hardly any code is valid. So can repairing many smudges where the
   product is near a billion or more.
+- Drawn and printed codes are held in memory, at about 60 bytes each and 8 more for each character, and
+  twice that for those that fit a repair. Ten million of 10 characters take 1.3 GB, and 7 s to draw.
+  Where only 1% of bodies can be completed, a million take 10 to 30 s. With a hand-written scheme whose
+  two check characters both count in both checks, a try also takes longer the larger the alphabet is.

@@ -2,6 +2,8 @@
 // less the printed ones.
 //
 // These win prizes, so every choice comes from the Random port, and never from a seeded generator.
+// `random_id` would ask the system for each one, which is slower, and only helps a process that's
+// copied as it runs.
 import ./codes { CodeSet, is_body }
 import ./completer { Completer }
 import ./scheme { Scheme }
