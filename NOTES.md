@@ -1,15 +1,17 @@
 # Notes
 
 ## Open questions
-None.
+- What should `repair --misread` do when look-alikes give several valid codes? The ticket says to print
+  "that code", as if there could be only one. To choose would break rule 3, so for now it lists them as it
+  does any readings, under `Not repaired: 2 readings fit.`, and exits with 1.
 
 ## Rules that must always hold
 1. A kind of mistake is called caught only if no instance of it can pass.
 2. Every weakness comes with two valid codes that show it.
 3. A smudged code is repaired only when exactly one reading fits. With `--printed`, only printed codes
-   are readings, and it's repaired exactly when one of them alone fits.
+   are readings, and it's repaired exactly when one of them alone fits. That holds with `--misread` too.
 4. Every reading that's listed is valid and agrees with what's legible, and none is left out
-   without saying so.
+   without saying so. With `--misread`, one character may not be as legible as it seemed (rule 11).
 5. A completed code is valid, and begins with the body that I gave.
 6. A scheme that's been saved is never overwritten, since printed codes depend on it.
 7. If `design` says "Every body can be completed.", then `complete` gives every body a code.
@@ -17,6 +19,9 @@ None.
    none that I said was printed.
 9. A saved run is never overwritten.
 10. With `--printed`, a code is called valid, or given as a reading, only if it was printed.
+11. A code that `--misread` gives me is valid, and agrees with what I typed, except that one character
+    at most has been changed to a look-alike. If anything fits what I typed, none is changed.
+12. Without `--misread`, no command forgives a look-alike, and `check` never does.
 
 ## Other rules that a user would notice
 - An alphabet has at least two visible characters, none twice, and no space, `-`, `,`, `?`, `[` or `]`.
@@ -41,7 +46,10 @@ None.
   size, several share a body, and `complete` gives the first in the alphabet's order. `draw` gives only
   that one, and it's still left if another with the same body was printed.
 - `repair` of a valid code with no smudges prints that code, unless `--printed` is given and doesn't
-  have it. It never changes a legible character.
+  have it. Without `--misread`, it never changes a legible character.
+- `--misread` takes two characters for look-alikes only if one group has both, so with `0O` and `OQ`,
+  0 doesn't stand for Q. Brackets aren't widened even if they hold a single choice, as `[O]` does.
+- `--misread` with a scheme that has no look-alikes is refused before any `--printed` file is read.
 - `draw` gives up once it has tried 100,000 random bodies more than 200 for each one that could be
   completed. So it never gives up on a scheme with 400,000 bodies or fewer.
 - `draw` refuses a RUN that exists before it looks at how many codes are left. It prints its numbers
