@@ -28,6 +28,11 @@ pub fn LookAlikes.confuses(self, a: Int, b: Int) -> Bool {
   @groups.any(group => group.has(a) and group.has(b))
 }
 
+// Returns the other values that share a group with this one. One that shares several is repeated.
+pub fn LookAlikes.mistaken_for(self, value: Int) -> List<Int> {
+  @groups.filter(group => group.has(value)).flat_map(group => group.filter(other => other != value))
+}
+
 pub fn Kind.can_happen_at(self, place: Place) -> Bool {
   if @gap is some(gap) { place.second - place.first == gap } else { place.first < place.second }
 }

@@ -103,12 +103,18 @@ pub table Gap | written: Str {
 }
 
 // What a customer typed, and the valid codes that it could be.
-pub data Smudged { typed: Text, fitting: List<List<Int>> }
+pub data Smudged {
+  typed: Text,
+  fitting: List<List<Int>>,
+  options: List<List<Int>>,  // What each character was typed as.
+  is_legible: List<Bool>,    // Whether it was typed without a ? or brackets.
+}
 
 pub fn Sample.smudge(self, printed: [Int], strokes: [Stroke]) -> Smudged {
   scheme = @scheme()
   size = scheme.alphabet.size()
   var typed = "", fitting = valid_codes(scheme)
+  var all_options = List<List<Int>>(), is_legible = List<Bool>()
   for at, value in printed {
     Stroke { mark, is_other_case, gap } = strokes[at]
     options: List<Int> = match mark {
@@ -128,7 +134,28 @@ pub fn Sample.smudge(self, printed: [Int], strokes: [Stroke]) -> Smudged {
 
     typed.add(gap.written)
     fitting.retain(code => options.has(code[at]))
+    all_options.push(options)
+    is_legible.push(mark is :right | :wrong(_))
   }
 
-  Smudged { typed, fitting }
+  Smudged { typed, fitting, options: all_options, is_legible }
+}
+
+// A group of look-alikes. Groups may overlap, and may have a character twice.
+pub data SampleGroup { first: Digit, step: Digit, third: Digit? }
+
+pub fn Sample.groups(self, groups: [SampleGroup]) -> List<List<Int>> {
+  size = @scheme().alphabet.size()
+  groups.map(group => {
+    var values: List<Int> = [group.first % size, (group.first + 1 + group.step % (size - 1)) % size]
+    if group.third is some(third) { values.push(third % size) }
+    values
+  })
+}
+
+// Whether the code is what was typed, with a look-alike in place of one legible character.
+pub fn Smudged.is_misread(self, groups: [List<Int>], code: [Int]) -> Bool {
+  positions = List.filled_by(code.size, at => at)
+  [at] = positions.filter(at => not @options[at].has(code[at])) else return false
+  @is_legible[at] and groups.any(group => group.has(code[at]) and group.has(@options[at][0]))
 }
