@@ -2,6 +2,8 @@
 part proofs/codes
 
 import ./alphabet { Alphabet, is_separator }
+import ./misread { is_misread_as, is_misreading, misread_codes }
+import ./mistakes { LookAlikes }
 import ./scheme { Scheme, weighted_sum }
 import ./search { Slot, are_all_different, is_reading, readings }
 
@@ -42,6 +44,55 @@ pub spec fn agrees(alphabet: Alphabet, typed: [Char], code: [Int]) -> Bool {
 pub spec fn could_be(scheme: Scheme, printed: CodeSet?, typed: Str, code: [Int]) -> Bool {
   scheme.is_valid(code)
     and agrees(scheme.alphabet, typed.chars.remaining(), code)
+    and may_be_printed(printed, code)
+}
+
+// Whether the code's character at this position was typed plainly, without a ? or brackets.
+spec fn is_legible(typed: [Char], at: Int) -> Bool {
+  decreases typed.size
+
+  symbol = typed.first() else return false
+  if is_separator(symbol) { return is_legible(typed[1..], at) }
+  if symbol != '[' {
+    return if at == 0 { symbol != '?' } else { is_legible(typed[1..], at - 1) }
+  }
+
+  close = typed.find(']') else return false
+  at != 0 and is_legible(typed[close + 1..], at - 1)
+}
+
+// The code would agree with what was typed, if one legible character were its look-alike `seen`.
+pub spec fn agrees_if_misread(
+  alphabet: Alphabet,
+  look_alikes: LookAlikes,
+  typed: [Char],
+  code: [Int],
+) -> Bool {
+  any at in 0..code.size {
+    is_legible(typed, at) and any seen: Int {
+      seen != code[at]
+        and (any group in look_alikes.groups { group.has(seen) and group.has(code[at]) })
+        and agrees(alphabet, typed, code[..at] + [seen] + code[at + 1..])
+    }
+  }
+}
+
+// The readings of what was typed. `forgiven` is none without --misread, and it only counts if
+// nothing fits as typed.
+pub spec fn counts_as_reading(
+  scheme: Scheme,
+  printed: CodeSet?,
+  forgiven: LookAlikes?,
+  typed: Str,
+  code: [Int],
+) -> Bool {
+  look_alikes = forgiven else return could_be(scheme, printed, typed, code)
+  if any other: List<Int> { could_be(scheme, printed, typed, other) } {
+    return could_be(scheme, printed, typed, code)
+  }
+
+  scheme.is_valid(code)
+    and agrees_if_misread(scheme.alphabet, look_alikes, typed.chars.remaining(), code)
     and may_be_printed(printed, code)
 }
 
@@ -124,22 +175,49 @@ spec fn fits(scheme: Scheme, printed: CodeSet?, pattern: [Slot], code: [Int]) ->
   is_reading(scheme, pattern, code) and may_be_printed(printed, code)
 }
 
-// Repairs a code if exactly one reading fits, and otherwise lists up to `limit` readings.
-pub fn repair(scheme: Scheme, printed: CodeSet?, pattern: [Slot], limit: Int) -> Repair {
+// As `counts_as_reading`, for the pattern that was read.
+pub spec fn is_candidate(
+  scheme: Scheme,
+  printed: CodeSet?,
+  forgiven: LookAlikes?,
+  pattern: [Slot],
+  code: [Int],
+) -> Bool {
+  look_alikes = forgiven else return fits(scheme, printed, pattern, code)
+  if any other: List<Int> { fits(scheme, printed, pattern, other) } {
+    return fits(scheme, printed, pattern, code)
+  }
+
+  is_misreading(scheme, look_alikes, pattern, code) and may_be_printed(printed, code)
+}
+
+// Repairs a code if exactly one reading fits, and otherwise lists up to `limit` readings. If none
+// fits the pattern itself, one character may be changed to a look-alike in `forgiven`.
+pub fn repair(
+  scheme: Scheme,
+  printed: CodeSet?,
+  forgiven: LookAlikes?,
+  pattern: [Slot],
+  limit: Int,
+) -> Repair {
   require pattern.size == scheme.length, limit >= 1
   claim match result {
     :repaired(only) => every code: List<Int> {
-      fits(scheme, printed, pattern, code) == (code == only)
+      is_candidate(scheme, printed, forgiven, pattern, code) == (code == only)
     }
-    :no_reading => every code: List<Int> { not fits(scheme, printed, pattern, code) }
+    :no_reading => every code: List<Int> {
+      not is_candidate(scheme, printed, forgiven, pattern, code)
+    }
     :ambiguous(listed) => 2 <= listed.size <= limit
       and are_all_different(listed)
-      and every code: List<Int> { fits(scheme, printed, pattern, code) == listed.has(code) }
+      and every code: List<Int> {
+        is_candidate(scheme, printed, forgiven, pattern, code) == listed.has(code)
+      }
     :too_many(listed) => listed.size == limit
       and are_all_different(listed)
-      and every code in listed { fits(scheme, printed, pattern, code) }
+      and every code in listed { is_candidate(scheme, printed, forgiven, pattern, code) }
       and any code: List<Int> {
-        fits(scheme, printed, pattern, code) and not listed.has(code)
+        is_candidate(scheme, printed, forgiven, pattern, code) and not listed.has(code)
       }
   }
 
@@ -149,10 +227,24 @@ pub fn repair(scheme: Scheme, printed: CodeSet?, pattern: [Slot], limit: Int) ->
   }
 
   // Asking for one more shows whether the list is whole, even if the limit is 1.
-  found = if printed is some(record) {
-    printed_readings(scheme, record, pattern)
+  var found = if printed is some(record) {
+    printed_where(
+      record,
+      code => scheme.accepts(code) and every at, value in code { pattern[at].allows(value) },
+    )
   } else {
     readings(scheme, pattern, limit + 1)
+  }
+
+  if found.is_empty() and forgiven is some(look_alikes) {
+    found = if printed is some(record) {
+      printed_where(
+        record,
+        code => scheme.accepts(code) and is_misread_as(look_alikes, pattern, code),
+      )
+    } else {
+      misread_codes(scheme, look_alikes, pattern, limit + 1)
+    }
   }
 
   match found {
@@ -162,25 +254,19 @@ pub fn repair(scheme: Scheme, printed: CodeSet?, pattern: [Slot], limit: Int) ->
   }
 }
 
-// Returns the printed codes that are readings, in the alphabet's order. It goes through the printed
-// codes, since a few smudges can have far more readings than that.
-fn printed_readings(scheme: Scheme, printed: CodeSet, pattern: [Slot]) -> List<List<Int>> {
-  require pattern.size == scheme.length
+// Returns the printed codes that fit, in the alphabet's order. It goes through the printed codes,
+// since a few smudges can have far more readings than that.
+fn printed_where(printed: CodeSet, does_fit: fn([Int]) -> Bool) -> List<List<Int>> {
   claim are_all_different(result)
-  claim every code: List<Int> {
-    result.has(code) == (printed.has(code) and is_reading(scheme, pattern, code))
-  }
+  claim every code: List<Int> { result.has(code) == (printed.has(code) and does_fit(code)) }
 
   var found = List<List<Int>>()
   for code in printed {
     invariant every other: List<Int> {
-      found.has(other)
-        == (printed.has(other) and not _rest.has(other) and is_reading(scheme, pattern, other))
+      found.has(other) == (printed.has(other) and not _rest.has(other) and does_fit(other))
     }
 
-    if scheme.accepts(code) and every at, value in code { pattern[at].allows(value) } {
-      found.push(code)
-    }
+    if does_fit(code) { found.push(code) }
   }
 
   found.sort()

@@ -45,7 +45,7 @@ test "smudging a valid code never repairs it to another" (
     :too_many(fitting[..limit + 1])
   }
 
-  expect repair(scheme, none, pattern, limit + 1) == expected
+  expect repair(scheme, none, none, pattern, limit + 1) == expected
 }
 
 test "a body gets the first valid code that begins with it" (sample: Sample, digits: [Digit; 5]) {

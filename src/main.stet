@@ -5,11 +5,13 @@ import system
 import ./alphabet { Alphabet }
 import ./audit { is_caught }
 import ./codes {
-  CodeSet, can_complete_every_body, completes, could_be, is_body, is_well_formed, may_be_printed,
+  CodeSet, can_complete_every_body, completes, could_be, counts_as_reading, is_body, is_well_formed,
+  may_be_printed,
 }
 import ./concerns { Concerns }
 import ./design { Brief, CheckCount, Length }
 import ./draw { Count, is_run }
+import ./mistakes { LookAlikes }
 import ./report
 import ./scheme { Modulus, Scheme }
 import ./scheme_file { SchemeFile }
@@ -59,6 +61,7 @@ data CheckOptions {
 
 data RepairOptions {
   printed: List<cli.File>,       // count only the codes in these files as readings
+  misread: Bool,                 // if nothing fits, try a look-alike in place of one character
   limit: Limit = default_limit,  // list at most this many readings
 }
 
@@ -127,7 +130,7 @@ fn main() -> u8 {
     exits_with(catches_all(scheme, concerns), result)
   }
 
-  claim every repair_code(_, _, _, _) returned given { exits_with(given == :yes, result) }
+  claim every repair_code(_, _, _, _, _) returned given { exits_with(given == :yes, result) }
   claim every complete_codes(_, _) returned given { exits_with(given == :yes, result) }
   claim every draw_run(_, _, _, _) returned given { exits_with(given == :yes, result) }
   claim every check_codes(_, _, _) returned given { exits_with(given == :yes, result) }
@@ -159,7 +162,7 @@ fn run(command: Command) -> Answer {
     last load_printed returned loaded and identical(loaded, printed)
   }
 
-  claim before repair_code(_, printed, _, _) {
+  claim before repair_code(_, printed, _, _, _) {
     last load_printed returned loaded and identical(loaded, printed)
   }
 
@@ -180,8 +183,15 @@ fn run(command: Command) -> Answer {
       check_codes(scheme, load_printed(scheme, options.printed), typed)
     }
     :repair(file, typed, options) => {
-      scheme = load(file).scheme
-      repair_code(scheme, load_printed(scheme, options.printed), typed, options.limit)
+      SchemeFile { scheme, concerns } = load(file)
+      if options.misread and concerns.look_alikes.groups.is_empty() {
+        fail Refusal {
+          message: "{file.text()}: the scheme has no look-alikes for --misread to try",
+        }
+      }
+
+      forgiven = if options.misread { some(concerns.look_alikes) } else { none }
+      repair_code(scheme, load_printed(scheme, options.printed), forgiven, typed, options.limit)
     }
   }
 }
@@ -387,11 +397,26 @@ fn read_valid_code(scheme: Scheme, typed: Str) -> List<Int> {
 
 const more_readings = "Not repaired: more readings fit than these. Raise --limit to see them."
 
-fn repair_code(scheme: Scheme, printed: CodeSet?, typed: Str, limit: Limit) -> Answer {
+fn repair_code(
+  scheme: Scheme,
+  printed: CodeSet?,
+  forgiven: LookAlikes?,
+  typed: Str,
+  limit: Limit,
+) -> Answer {
   // A smudged code is repaired when exactly one reading fits, and only then.
   claim if succeeds {
     (result == :yes) == any only: List<Int> {
-      every code: List<Int> { could_be(scheme, printed, typed, code) == (code == only) }
+      every code: List<Int> {
+        counts_as_reading(scheme, printed, forgiven, typed, code) == (code == only)
+      }
+    }
+  }
+
+  // The repair is that reading.
+  claim every code: List<Int> {
+    if succeeds and result == :yes and counts_as_reading(scheme, printed, forgiven, typed, code) {
+      printed_lines() is [line] and scheme.alphabet.spells(line, code)
     }
   }
 
@@ -410,13 +435,14 @@ fn repair_code(scheme: Scheme, printed: CodeSet?, typed: Str, limit: Limit) -> A
   claim if succeeds and result == :no {
     every at in 1..printed_lines().size {
       any code: List<Int> {
-        could_be(scheme, printed, typed, code) and lists(scheme, printed_lines()[at], code)
+        counts_as_reading(scheme, printed, forgiven, typed, code)
+          and lists(scheme, printed_lines()[at], code)
       }
     }
   }
 
   claim every code: List<Int> {
-    if succeeds and result == :no and could_be(scheme, printed, typed, code) {
+    if succeeds and result == :no and counts_as_reading(scheme, printed, forgiven, typed, code) {
       any line in printed_lines() { line == more_readings or lists(scheme, line, code) }
     }
   }
@@ -424,7 +450,7 @@ fn repair_code(scheme: Scheme, printed: CodeSet?, typed: Str, limit: Limit) -> A
   // A code that's properly written, and has a reading, isn't refused.
   claim every code: List<Int> {
     if is_well_formed(scheme.alphabet, typed.chars.remaining())
-        and could_be(scheme, printed, typed, code) {
+        and counts_as_reading(scheme, printed, forgiven, typed, code) {
       succeeds
     }
   }
@@ -433,7 +459,7 @@ fn repair_code(scheme: Scheme, printed: CodeSet?, typed: Str, limit: Limit) -> A
     fail Refusal { message: "{printable(typed)}: {e}" }
   }
 
-  match codes.repair(scheme, printed, pattern, limit) {
+  match codes.repair(scheme, printed, forgiven, pattern, limit) {
     :repaired(code) => {
       Console.print(scheme.alphabet.spell(code))
       return :yes
@@ -442,8 +468,8 @@ fn repair_code(scheme: Scheme, printed: CodeSet?, typed: Str, limit: Limit) -> A
     :no_reading => Console.print("Not repaired: no reading fits, so a character was misread.")
     :ambiguous(readings) => {
       // Two readings show that no code is the only one.
-      prove could_be(scheme, printed, typed, readings[0])
-        and could_be(scheme, printed, typed, readings[1])
+      prove counts_as_reading(scheme, printed, forgiven, typed, readings[0])
+        and counts_as_reading(scheme, printed, forgiven, typed, readings[1])
 
       Console.print("Not repaired: {readings.size} readings fit.")
       print_readings(scheme, readings)

@@ -1,10 +1,11 @@
 // These tests run the real main on a simulated machine.
+import json
 import server/scenarios {
   CommandResult, check_all_or_nothing, check_concurrent, read_file, run_command, write_file,
 }
 import shlex
 import ./mistakes { Kind }
-import ./samples { Digit, Sample, Stroke, completed_codes, valid_codes }
+import ./samples { Digit, Sample, SampleGroup, Stroke, completed_codes, valid_codes }
 import ./slips { Slip, slips_among, slips_between }
 
 // The checks on books, on groceries and on Norwegian identity numbers.
@@ -665,6 +666,119 @@ test "with printed files, repair and check print what trying every code finds" (
     }
 
     expect run_command("check {options}", input: codes) == checked
+  })
+}
+
+fn with_look_alikes(file: Str, groups: [Text]) -> Text {
+  file.replace(`"checks"`, `"look_alikes": ` + json.encode(groups) + `, "checks"`)
+}
+
+fn with_alike_caps(scene: fn()) {
+  with_caps(() => {
+    write_file("alike", with_look_alikes(caps, ["0OQ", "1I", "8B"]))
+    scene()
+  })
+}
+
+const no_reading = "Not repaired: no reading fits, so a character was misread.\n"
+const no_printed_code = "Not repaired: no printed code fits.\n"
+
+test "--misread puts a look-alike in place of one character" with scenarios {
+  with_alike_caps(() => {
+    expect run_command("repair alike SUMMERO27S --misread") == yes("SUMMER027S\n")
+    expect run_command("repair alike K7Q2M9XB4G --misread") == yes("K7Q2M9XB4G\n")
+
+    // Here it's the check character.
+    expect run_command("repair alike --misread 80ubj-kv090") == yes("80UBJKV09O\n")
+
+    // K7Q2M9XB4G has two of them.
+    expect run_command("repair alike K702M9X84G --misread") == no(no_reading)
+  })
+}
+
+test "without --misread, a look-alike isn't forgiven" with scenarios {
+  with_alike_caps(() => {
+    expect run_command("repair alike SUMMERO27S") == no(no_reading)
+    expect run_command("repair alike SUMMERO27S --printed may") == no(no_printed_code)
+    expect run_command("check alike SUMMERO27S {each("", "--printed may")}")
+      == no("SUMMERO27S: invalid, it fails the check\n")
+    expect run_command("check alike SUMMERO27S --misread").exit_code == 2
+  })
+}
+
+test "--misread doesn't widen brackets, and what fits as typed comes first" with scenarios {
+  with_alike_caps(() => {
+    expect run_command("repair alike SU[MN]MERO27S --misread") == yes("SUMMER027S\n")
+    expect run_command("repair alike SUMMER{each("[O]", "[OQ]")}27S --misread") == no(no_reading)
+    expect run_command("repair alike SUM?ERO27S {each("", "--misread")}") == yes("SUM3ERO27S\n")
+  })
+}
+
+test "--misread doesn't choose between two look-alikes that both fit" with scenarios {
+  with_tool(() => {
+    write_file("alike", with_look_alikes(ean, ["38"]))
+    write_file("one", "73513537\n")
+    expect run_command("repair alike 78513537 --misread")
+      == no("Not repaired: 3 readings fit.\n  73513537\n  78513587\n  78518537\n")
+    expect run_command("repair alike 78513537 --misread --limit 1")
+      == no("{more_readings}\n  73513537\n")
+    expect run_command("repair alike 78513537 --misread --printed one") == yes("73513537\n")
+  })
+}
+
+test "with --misread, only printed codes count, as typed or with a look-alike" with scenarios {
+  with_alike_caps(() => {
+    expect run_command("repair alike SUM?ERO27S --misread --printed may") == yes("SUMMER027S\n")
+    expect run_command("repair alike SUMMERO27S --misread --printed {each("june", "empty")}")
+      == no(no_printed_code)
+  })
+}
+
+test "--misread is refused if the scheme has no look-alikes, whatever the code" with scenarios {
+  with_caps(() => {
+    typed = each("SUMMER027S", "SUMMERO27S", "SUM[", "SUMMER027S --printed absent")
+    expect run_command("repair caps {typed} --misread")
+      == refused("caps: the scheme has no look-alikes for --misread to try")
+  })
+}
+
+test "with --misread, repair prints what trying every code finds" (
+  sample: Sample,
+  sample_groups: [SampleGroup; 2],
+  lines: List<PrintedLine>?,
+  pick: u16,
+  strokes: [Stroke; 5],
+  fewer: Digit,
+) with scenarios {
+  valid = valid_codes(sample.scheme())
+  groups = sample.groups(sample_groups)
+  smudged = sample.smudge(valid[Int(pick) % valid.size], strokes)
+  limit = fewer + 1
+  with_tool(() => {
+    write_file("sample", with_look_alikes(sample.file(), groups.map(group => sample.spell(group))))
+    var command = "repair sample {shlex.quote(smudged.typed)} --misread --limit {limit}"
+    var allowed = copy valid
+    if lines is some(some_lines) {
+      printed = write_printed(sample, some_lines)
+      allowed.retain(code => printed.has(code))
+      command.add(" --printed may --printed june")
+    }
+
+    var fitting = allowed.filter(code => smudged.fitting.has(code))
+    if fitting.is_empty() {
+      fitting = allowed.filter(code => smudged.is_misread(groups, code))
+    }
+
+    listed = fitting.first_items(limit).map(code => "  {sample.spell(code)}\n").join("")
+    expect run_command(command) == match fitting {
+      [] => no(if lines is none { no_reading } else { no_printed_code })
+      [only] => yes("{sample.spell(only)}\n")
+      else => if fitting.size <= limit {
+        no("Not repaired: {fitting.size} readings fit.\n{listed}")
+      } else {
+        no("{more_readings}\n{listed}")
+      }
+    }
   })
 }
 

@@ -3,6 +3,25 @@ import ./mistakes { LookAlikes }
 import ./scheme { Scheme }
 import ./search { Slot, readings }
 
+// The code agrees with the pattern, except for a look-alike of the legible character at `at`.
+pub spec fn is_misread_at(look_alikes: LookAlikes, pattern: [Slot], code: [Int], at: Int) -> Bool {
+  0 <= at < code.size == pattern.size
+    and pattern[at] is :known(seen)
+    and seen != code[at]
+    and (any group in look_alikes.groups { group.has(seen) and group.has(code[at]) })
+    and every other, value in code { other == at or pattern[other].allows(value) }
+}
+
+pub spec fn is_misreading(
+  scheme: Scheme,
+  look_alikes: LookAlikes,
+  pattern: [Slot],
+  code: [Int],
+) -> Bool {
+  scheme.is_valid(code)
+    and any at in 0..pattern.size { is_misread_at(look_alikes, pattern, code, at) }
+}
+
 // Whether the code agrees with the pattern, except for a look-alike of one legible character.
 pub fn is_misread_as(look_alikes: LookAlikes, pattern: [Slot], code: [Int]) -> Bool {
   require code.size == pattern.size
