@@ -123,6 +123,12 @@ pub fn parse_pattern(alphabet: Alphabet, typed: Str) -> List<Slot> {
     }
   }
 
+  claim if succeeds {
+    every at, slot in result {
+      (slot is :known(_)) == is_legible(typed.chars.remaining(), at)
+    }
+  }
+
   symbols = typed.char_list()
   var pattern = List<Slot>(), rest = symbols[..]
   while rest is [symbol, ..] {
@@ -132,6 +138,13 @@ pub fn parse_pattern(alphabet: Alphabet, typed: Str) -> List<Slot> {
         == (pattern.size <= code.size
           and every at, slot in pattern { slot.allows(code[at]) }
           and agrees(alphabet, rest, code[pattern.size..]))
+    }
+
+    invariant every at, slot in pattern { (slot is :known(_)) == is_legible(symbols, at) }
+    invariant every at: Int {
+      if at >= pattern.size {
+        is_legible(symbols, at) == is_legible(rest, at - pattern.size)
+      }
     }
 
     if symbol == '[' {
@@ -227,24 +240,9 @@ pub fn repair(
   }
 
   // Asking for one more shows whether the list is whole, even if the limit is 1.
-  var found = if printed is some(record) {
-    printed_where(
-      record,
-      code => scheme.accepts(code) and every at, value in code { pattern[at].allows(value) },
-    )
-  } else {
-    readings(scheme, pattern, limit + 1)
-  }
-
+  var found = fitting_codes(scheme, printed, pattern, limit + 1)
   if found.is_empty() and forgiven is some(look_alikes) {
-    found = if printed is some(record) {
-      printed_where(
-        record,
-        code => scheme.accepts(code) and is_misread_as(look_alikes, pattern, code),
-      )
-    } else {
-      misread_codes(scheme, look_alikes, pattern, limit + 1)
-    }
+    found = misreadings(scheme, printed, look_alikes, pattern, limit + 1)
   }
 
   match found {
@@ -252,6 +250,51 @@ pub fn repair(
     [only] => :repaired(only)
     else => if found.size <= limit { :ambiguous(found) } else { :too_many(found[..limit]) }
   }
+}
+
+// Returns all of the codes that fit, or at least the first `enough`.
+fn fitting_codes(
+  scheme: Scheme,
+  printed: CodeSet?,
+  pattern: [Slot],
+  enough: Int,
+) -> List<List<Int>> {
+  require pattern.size == scheme.length, enough >= 1
+  claim are_all_different(result), every code in result { fits(scheme, printed, pattern, code) }
+  claim every code: List<Int> {
+    if result.size < enough and fits(scheme, printed, pattern, code) { result.has(code) }
+  }
+
+  record = printed else return readings(scheme, pattern, enough)
+  printed_where(record, code => {
+    scheme.accepts(code) and every at, value in code { pattern[at].allows(value) }
+  })
+}
+
+// Returns all of the codes that fit if one character was misread, or at least the first `enough`.
+fn misreadings(
+  scheme: Scheme,
+  printed: CodeSet?,
+  look_alikes: LookAlikes,
+  pattern: [Slot],
+  enough: Int,
+) -> List<List<Int>> {
+  require pattern.size == scheme.length, enough >= 1
+  claim are_all_different(result),
+    every code in result {
+      is_misreading(scheme, look_alikes, pattern, code) and may_be_printed(printed, code)
+    }
+
+  claim every code: List<Int> {
+    if result.size < enough
+        and is_misreading(scheme, look_alikes, pattern, code)
+        and may_be_printed(printed, code) {
+      result.has(code)
+    }
+  }
+
+  record = printed else return misread_codes(scheme, look_alikes, pattern, enough)
+  printed_where(record, code => scheme.accepts(code) and is_misread_as(look_alikes, pattern, code))
 }
 
 // Returns the printed codes that fit, in the alphabet's order. It goes through the printed codes,

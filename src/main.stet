@@ -5,8 +5,8 @@ import system
 import ./alphabet { Alphabet }
 import ./audit { is_caught }
 import ./codes {
-  CodeSet, can_complete_every_body, completes, could_be, counts_as_reading, is_body, is_well_formed,
-  may_be_printed,
+  CodeSet, agrees, agrees_if_misread, can_complete_every_body, completes, could_be,
+  counts_as_reading, is_body, is_candidate, is_well_formed, may_be_printed,
 }
 import ./concerns { Concerns }
 import ./design { Brief, CheckCount, Length }
@@ -164,6 +164,18 @@ fn run(command: Command) -> Answer {
 
   claim before repair_code(_, printed, _, _, _) {
     last load_printed returned loaded and identical(loaded, printed)
+  }
+
+  // Look-alikes are forgiven exactly with --misread, and they're those in the scheme's file.
+  claim before repair_code(_, _, forgiven, _, _) {
+    command is :repair(_, _, options) and (forgiven is not none) == options.misread
+  }
+
+  claim before repair_code(_, _, forgiven, _, _) {
+    last load returned loaded
+      and if forgiven is some(look_alikes) {
+        look_alikes == loaded.concerns.look_alikes and not look_alikes.groups.is_empty()
+      }
   }
 
   claim before draw_run(_, printed, _, _) {
@@ -420,6 +432,14 @@ fn repair_code(
     }
   }
 
+  // Whatever it gives is valid, may have been printed, and is at most one look-alike from what was
+  // typed.
+  claim if succeeds and result == :yes {
+    printed_lines() is [line] and any code: List<Int> {
+      scheme.alphabet.spells(line, code) and is_close(scheme, printed, forgiven, typed, code)
+    }
+  }
+
   // If what's legible is right, the repair is the code that's under the cap.
   claim every code: List<Int> {
     if succeeds and result == :yes and could_be(scheme, printed, typed, code) {
@@ -484,6 +504,21 @@ fn repair_code(
   :no
 }
 
+spec fn is_close(
+  scheme: Scheme,
+  printed: CodeSet?,
+  forgiven: LookAlikes?,
+  typed: Str,
+  code: [Int],
+) -> Bool {
+  symbols = typed.chars.remaining()
+  scheme.is_valid(code)
+    and may_be_printed(printed, code)
+    and (agrees(scheme.alphabet, symbols, code)
+      or (forgiven is some(look_alikes)
+        and agrees_if_misread(scheme.alphabet, look_alikes, symbols, code)))
+}
+
 fn print_readings(scheme: Scheme, readings: [List<Int>]) {
   claim printed_lines().size == readings.size,
     every at, code in readings { lists(scheme, printed_lines()[at], code) }
@@ -499,6 +534,13 @@ fn read_pattern(scheme: Scheme, typed: Str) -> List<Slot> {
   claim if succeeds {
     every code: List<Int> {
       is_reading(scheme, result, code) == could_be(scheme, none, typed, code)
+    }
+  }
+
+  claim if succeeds {
+    every printed: CodeSet?, forgiven: LookAlikes?, code: List<Int> {
+      is_candidate(scheme, printed, forgiven, result, code)
+        == counts_as_reading(scheme, printed, forgiven, typed, code)
     }
   }
 

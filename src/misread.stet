@@ -1,7 +1,7 @@
 // Finds the codes that fit a pattern if one of its legible characters was misread for a look-alike.
 import ./mistakes { LookAlikes }
 import ./scheme { Scheme }
-import ./search { Slot, readings }
+import ./search { Slot, are_all_different, readings }
 
 // The code agrees with the pattern, except for a look-alike of the legible character at `at`.
 pub spec fn is_misread_at(look_alikes: LookAlikes, pattern: [Slot], code: [Int], at: Int) -> Bool {
@@ -25,17 +25,25 @@ pub spec fn is_misreading(
 // Whether the code agrees with the pattern, except for a look-alike of one legible character.
 pub fn is_misread_as(look_alikes: LookAlikes, pattern: [Slot], code: [Int]) -> Bool {
   require code.size == pattern.size
+  claim result == any at in 0..pattern.size { is_misread_at(look_alikes, pattern, code, at) }
 
-  var has_changed = false
+  var changed: Int? = none
   for at, value in code {
+    invariant every done in 0..at { pattern[done].allows(code[done]) == (changed != some(done)) }
+    invariant if changed is some(earlier) {
+      0 <= earlier < at
+        and pattern[earlier] is :known(seen)
+        and look_alikes.confuses(seen, code[earlier])
+    }
+
     if pattern[at].allows(value) { continue }
 
     :known(seen) = pattern[at] else return false
-    if has_changed or not look_alikes.confuses(seen, value) { return false }
-    has_changed = true
+    if changed is not none or not look_alikes.confuses(seen, value) { return false }
+    changed = at
   }
 
-  has_changed
+  changed is not none
 }
 
 // Returns the valid codes that could be misread as the pattern, in the alphabet's order, stopping
@@ -47,21 +55,87 @@ pub fn misread_codes(
   limit: Int,
 ) -> List<List<Int>> {
   require pattern.size == scheme.length, limit >= 1
+  claim result.size <= limit, are_all_different(result)
+  claim every code in result { is_misreading(scheme, look_alikes, pattern, code) }
+  claim if result.size < limit {
+    every code: List<Int> {
+      if is_misreading(scheme, look_alikes, pattern, code) { result.has(code) }
+    }
+  }
 
   var found = List<List<Int>>()
-  for at, slot in pattern {
-    :known(seen) = slot else continue
-    others = look_alikes.mistaken_for(seen)
-    if others.is_empty() { continue }
+  for at in 0..pattern.size {
+    invariant found.size <= limit, are_all_different(found)
+    invariant every code in found {
+      scheme.is_valid(code)
+        and any done in 0..at { is_misread_at(look_alikes, pattern, code, done) }
+    }
 
-    var changed = copy pattern
-    changed[at] = :one_of(others)
-    found.append(readings(scheme, changed, limit))
+    invariant if found.size < limit {
+      every code: List<Int>, done: Int {
+        if done < at and scheme.is_valid(code) and is_misread_at(look_alikes, pattern, code, done) {
+          found.has(code)
+        }
+      }
+    }
 
     // A later position may give codes that come earlier, so every position is tried.
-    found.sort()
-    found.truncate(limit)
+    found = first_of_both(found, misread_codes_at(scheme, look_alikes, pattern, at, limit), limit)
   }
 
   found
+}
+
+fn misread_codes_at(
+  scheme: Scheme,
+  look_alikes: LookAlikes,
+  pattern: [Slot],
+  at: Size,
+  limit: Int,
+) -> List<List<Int>> {
+  require at < pattern.size == scheme.length, limit >= 1
+  claim are_all_different(result)
+  claim every code in result {
+    scheme.is_valid(code) and is_misread_at(look_alikes, pattern, code, at)
+  }
+
+  claim if result.size < limit {
+    every code: List<Int> {
+      if scheme.is_valid(code) and is_misread_at(look_alikes, pattern, code, at) {
+        result.has(code)
+      }
+    }
+  }
+
+  :known(seen) = pattern[at] else return []
+  others = look_alikes.mistaken_for(seen)
+  if others.is_empty() { return [] }
+
+  var changed = copy pattern
+  changed[at] = :one_of(others)
+  readings(scheme, changed, limit)
+}
+
+// Returns the first `limit` codes of two lists, in the alphabet's order.
+fn first_of_both(
+  take first: List<List<Int>>,
+  take second: List<List<Int>>,
+  limit: Int,
+) -> List<List<Int>> {
+  require limit >= 1
+  proved require are_all_different(first),
+    are_all_different(second),
+    every code in first { not second.has(code) }
+  claim result.size == min(first.size + second.size, limit), are_all_different(result)
+  claim every code in result { first.has(code) or second.has(code) }
+  claim if result.size < limit {
+    every code: List<Int> {
+      if first.has(code) or second.has(code) { result.has(code) }
+    }
+  }
+
+  var both = first + second
+  both.sort()
+  both.truncate(limit)
+  both
 }

@@ -30,6 +30,10 @@ pub fn LookAlikes.confuses(self, a: Int, b: Int) -> Bool {
 
 // Returns the other values that share a group with this one. One that shares several is repeated.
 pub fn LookAlikes.mistaken_for(self, value: Int) -> List<Int> {
+  claim every other: Int {
+    result.has(other) == (other != value and @confuses(value, other))
+  }
+
   @groups.filter(group => group.has(value)).flat_map(group => group.filter(other => other != value))
 }
 
