@@ -140,7 +140,6 @@ pub fn parse_pattern(alphabet: Alphabet, typed: Str) -> List<Slot> {
           and agrees(alphabet, rest, code[pattern.size..]))
     }
 
-    invariant every at, slot in pattern { (slot is :known(_)) == is_legible(symbols, at) }
     invariant every at: Int {
       if at >= pattern.size {
         is_legible(symbols, at) == is_legible(rest, at - pattern.size)

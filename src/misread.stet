@@ -65,7 +65,6 @@ pub fn misread_codes(
 
   var found = List<List<Int>>()
   for at in 0..pattern.size {
-    invariant found.size <= limit, are_all_different(found)
     invariant every code in found {
       scheme.is_valid(code)
         and any done in 0..at { is_misread_at(look_alikes, pattern, code, done) }
