@@ -32,7 +32,7 @@
 - Inside `[…]` and in a group of look-alikes, a hyphen is refused, since it might be meant as a range.
 - Look-alikes have to be in the alphabet. Any other character is always refused when it's typed.
 - `--mistakes`, `--look-alikes` and `--printed` can be given more than once, and they add up. Any
-  other option is refused if it's repeated.
+  other option that takes a value is refused if it's repeated. A second `--misread` changes nothing.
 - Giving look-alikes adds `look-alike` as the last kind. Asking for that kind without any is refused.
 - A scheme's file keeps its `mistakes` and `look_alikes`, which `audit` uses unless it's given others.
   An unknown field is refused.
@@ -67,6 +67,9 @@
   minutes or more with thousands of characters in the alphabet, or where a modulus in the thousands
   has such small weights that hardly any code is valid. So can repairing many smudges where the
   product is near a billion or more.
+- Without `--printed`, `--misread` searches once for each legible character that has a look-alike. With
+  two checks and two `?` that nothing fits, that takes 0.03 s for 20 characters and 0.4 s for 100, but a
+  minute for 1,000 if a fifth of them have look-alikes, and longer if more do.
 - Drawn and printed codes are held in memory, at about 60 bytes each and 8 more for each character, and
   twice that for those that fit a repair. Ten million of 10 characters take 1.3 GB, and 7 s to draw.
   Where only 1% of bodies can be completed, a million take 10 to 30 s. With a hand-written scheme whose

@@ -714,6 +714,13 @@ test "--misread doesn't widen brackets, and what fits as typed comes first" with
   })
 }
 
+test "only with --printed is a swap not taken for a misread look-alike" with scenarios {
+  with_alike_caps(() => {
+    expect run_command("repair alike SUMMER207S --misread") == yes("SUMMER2O7S\n")
+    expect run_command("repair alike SUMMER207S --misread --printed may") == no(no_printed_code)
+  })
+}
+
 test "--misread doesn't choose between two look-alikes that both fit" with scenarios {
   with_tool(() => {
     write_file("alike", with_look_alikes(ean, ["38"]))
