@@ -51,3 +51,47 @@ caps.json is README.md's scheme.
      fits, `--misread` takes 104 s.
    - `audit --mistakes double` takes 4 minutes and 4.3 GB for 12 characters of 0-9A-Z whose weights are
      the powers of 31 modulo 100,000,007. With `--limit 1`, it takes 4 s.
+
+## 2027-01-07, a second review, at 1fb5019
+
+**No bug was found.** This one looked where the first didn't. That review's seven gaps still stand.
+
+### What was tried
+- 7,491 designs in eight alphabets, most with `--modulus` or `double`. None crashed or took over 5 s. For
+  871 of them, the share of bodies that can be completed was within 1.4 points of the exact one.
+- 12,000 requests, each against the same with kinds dropped or reordered. A missed kind never crowded
+  out a later one. 2,500 designs with `--modulus`, against a bounded backtracking search, which found no
+  scheme with one check where `design` had taken two or missed a kind.
+- The `such as`, `shift` and `common divisor` columns of 32,501 rows, with negative and huge weights,
+  unequal moduli, kana and emoji. All agreed with a separate program.
+- Chi-squared tests of the order in 10,000 small draws, and of neighboring characters in codes of 27 to
+  130 characters. They showed no bias.
+- Signals while reading and while saving, pipes that stall for 35 s or don't block, empty and misplaced
+  options, odd numbers and file names, and a run of 2.4 GB, drawn and read back.
+
+### For the owner to decide
+caps.json is README.md's scheme.
+
+8. **Should `design` warn when its scheme misses `single`, though that wasn't listed?** With `--alphabet
+   0-9A-Z --length 10 --mistakes swap`, it shows only `caught`, and exits with 0. Yet SUMMER027T and
+   AUMMER027T are both valid, so one smudge can't be repaired either. With `--alphabet 0-9 --length 4
+   --mistakes any-swap,double`, "any two wrong characters" are caught, but 0000 typed as 5000 passes.
+9. **Should `repair --printed` refuse a code that's mostly `?`?** README.md warns of this, and it takes
+   very little. With a million of caps.json printed, any four characters and `??????` are "repaired" a
+   third of the time, to a winning code, with exit code 0. Three of five made-up words gave one.
+10. **Should a look-alike be allowed from outside the alphabet?** A designer may leave O out just because
+    it looks like 0, as in `--alphabet 0-9A-HJ-NP-Z`. Then `--look-alikes 0O` is refused, and so is
+    `repair --misread` of the ticket's own mistake, an O typed for a 0. NOTES.md says so.
+11. **Should `check` notice a file's name among its codes?** `check caps.json --printed a.txt b.txt CODE`,
+    as `--printed *.txt` gives, takes b.txt for a code. A winner from b.txt is "never printed", with exit
+    code 1, and codes on standard input aren't read. The only hint is `b.txt: invalid, …`.
+12. **Should `complete` warn of a repeated body?** `complete caps.json SUMMER027 summer-027` prints
+    SUMMER027S twice, and exits with 0. If that goes straight to the printer, two caps share a code.
+13. **Does the greedy search matter for short codes?** `--alphabet 0-9 --length 4 --modulus 10 --mistakes
+    double` misses `double`, but `--mistakes any-swap,double`, which asks for more, catches both.
+14. **Does an alphabet of thousands matter?** Design with `--alphabet 가-딭 --length 12 --checks 2`, which
+    has 2,350 characters. `repair` of `??가가가가가가가가갈갋` takes over 3 minutes, but the same code with
+    its last two smudged takes 0.1 s. The moduli's product is 5.5 million, and NOTES.md warns of minutes
+    only near a billion. It isn't counted as a bug, since no cap is likely to use such an alphabet.
+15. **Should an interrupted `draw` clean up?** Ctrl-C while it saves leaves no run, as promised, but it
+    does leave part of one in a hidden `.RUN.….saving~`, until that name is drawn again.
