@@ -741,6 +741,22 @@ test "with --misread, only printed codes count, as typed or with a look-alike" w
   })
 }
 
+const too_little = "Not repaired: too little is legible, though 1 printed code fits.\n"
+
+test "a code that's more than half smudged isn't repaired to a printed one" with scenarios {
+  with_alike_caps(() => {
+    typed = each("SUMM??????", "SUMM[EF]?????", "SUMM[E]?????", "S-U-M-M-??????")
+    expect run_command("repair alike {typed} --printed may") == no("{too_little}  SUMMER027S\n")
+    expect run_command("repair alike SUM???O??? --misread --printed may")
+      == no("{too_little}  SUMMER027S\n")
+
+    // Exactly half may be smudged, and without --printed any number.
+    expect run_command("repair alike SUMME????? --printed may") == yes("SUMMER027S\n")
+    expect run_command("repair alike SUM?E?O??? --misread --printed may") == yes("SUMMER027S\n")
+    expect run_command("repair alike [S][U][M][M][E]?027S") == yes("SUMMER027S\n")
+  })
+}
+
 test "--misread is refused if the scheme has no look-alikes, whatever the code" with scenarios {
   with_caps(() => {
     typed = each("SUMMER027S", "SUMMERO27S", "SUM[", "SUMMER027S --printed absent")
