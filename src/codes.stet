@@ -61,6 +61,10 @@ spec fn is_legible(typed: [Char], at: Int) -> Bool {
   at != 0 and is_legible(typed[close + 1..], at - 1)
 }
 
+pub spec fn legible_count(scheme: Scheme, typed: Str) -> Int {
+  range_list(0, scheme.length).count(at => is_legible(typed.chars.remaining(), at))
+}
+
 // The code would agree with what was typed, if one legible character were its look-alike `seen`.
 pub spec fn agrees_if_misread(
   alphabet: Alphabet,

@@ -6,7 +6,7 @@ import ./alphabet { Alphabet }
 import ./audit { is_caught }
 import ./codes {
   CodeSet, agrees, agrees_if_misread, can_complete_every_body, completes, could_be,
-  counts_as_reading, is_body, is_candidate, is_well_formed, may_be_printed,
+  counts_as_reading, is_body, is_candidate, is_well_formed, legible_count, may_be_printed,
 }
 import ./concerns { Concerns }
 import ./design { Brief, CheckCount, Length }
@@ -438,6 +438,11 @@ fn repair_code(
     printed_lines() is [line] and any code: List<Int> {
       scheme.alphabet.spells(line, code) and is_close(scheme, printed, forgiven, typed, code)
     }
+  }
+
+  // Nobody gets a yes for a printed code without typing at least half of its characters.
+  claim if succeeds and result == :yes and printed is not none {
+    2 * legible_count(scheme, typed) >= scheme.length
   }
 
   // If what's legible is right, the repair is the code that's under the cap.
