@@ -9,7 +9,8 @@
 1. A kind of mistake is called caught only if no instance of it can pass.
 2. Every weakness comes with two valid codes that show it.
 3. A smudged code is repaired only when exactly one reading fits. With `--printed`, only printed codes
-   are readings, and it's repaired exactly when one of them alone fits. That holds with `--misread` too.
+   are readings, and it's repaired exactly when one of them alone fits and at most half of its
+   characters are `?` or brackets. That holds with `--misread` too.
 4. Every reading that's listed is valid and agrees with what's legible, and none is left out
    without saying so. With `--misread`, one character may not be as legible as it seemed (rule 11).
 5. A completed code is valid, and begins with the body that I gave.

@@ -183,6 +183,7 @@ fn parse_choices(alphabet: Alphabet, choices: [Char]) -> Slot {
 
 pub type Repair =
   | repaired(List<Int>)
+  | too_little_legible(List<Int>)  // This printed code alone fits, but a guess could have hit it.
   | no_reading
   | ambiguous(List<List<Int>>)
   | too_many(List<List<Int>>)  // These are only the first of the readings.
@@ -207,8 +208,13 @@ pub spec fn is_candidate(
   is_misreading(scheme, look_alikes, pattern, code) and may_be_printed(printed, code)
 }
 
+pub fn is_mostly_smudged(pattern: [Slot]) -> Bool {
+  2 * pattern.count(slot => slot is :known(_)) < pattern.size
+}
+
 // Repairs a code if exactly one reading fits, and otherwise lists up to `limit` readings. If none
-// fits the pattern itself, one character may be changed to a look-alike in `forgiven`.
+// fits the pattern itself, one character may be changed to a look-alike in `forgiven`. A printed
+// code also has to be at least half legible.
 pub fn repair(
   scheme: Scheme,
   printed: CodeSet?,
@@ -218,7 +224,7 @@ pub fn repair(
 ) -> Repair {
   require pattern.size == scheme.length, limit >= 1
   claim match result {
-    :repaired(only) => every code: List<Int> {
+    :repaired(only) | :too_little_legible(only) => every code: List<Int> {
       is_candidate(scheme, printed, forgiven, pattern, code) == (code == only)
     }
     :no_reading => every code: List<Int> {
@@ -237,6 +243,10 @@ pub fn repair(
       }
   }
 
+  claim if result is :repaired(_) | :too_little_legible(_) {
+    (result is :too_little_legible(_)) == (printed is not none and is_mostly_smudged(pattern))
+  }
+
   // If what's legible is right, nobody is given a code other than the one that was printed.
   claim every meant: List<Int> {
     if fits(scheme, printed, pattern, meant) and result is :repaired(code) { code == meant }
@@ -250,6 +260,7 @@ pub fn repair(
 
   match found {
     [] => :no_reading
+    [only] if printed is not none and is_mostly_smudged(pattern) => :too_little_legible(only)
     [only] => :repaired(only)
     else => if found.size <= limit { :ambiguous(found) } else { :too_many(found[..limit]) }
   }

@@ -6,7 +6,8 @@ import ./alphabet { Alphabet }
 import ./audit { is_caught }
 import ./codes {
   CodeSet, agrees, agrees_if_misread, can_complete_every_body, completes, could_be,
-  counts_as_reading, is_body, is_candidate, is_well_formed, legible_count, may_be_printed,
+  counts_as_reading, is_body, is_candidate, is_mostly_smudged, is_well_formed, legible_count,
+  may_be_printed,
 }
 import ./concerns { Concerns }
 import ./design { Brief, CheckCount, Length }
@@ -416,8 +417,9 @@ fn repair_code(
   typed: Str,
   limit: Limit,
 ) -> Answer {
-  // A smudged code is repaired when exactly one reading fits, and only then.
-  claim if succeeds {
+  // Unless too little of a printed code is legible, it's repaired when exactly one reading fits,
+  // and only then.
+  claim if succeeds and (printed is none or 2 * legible_count(scheme, typed) >= scheme.length) {
     (result == :yes) == any only: List<Int> {
       every code: List<Int> {
         counts_as_reading(scheme, printed, forgiven, typed, code) == (code == only)
@@ -489,6 +491,10 @@ fn repair_code(
       Console.print(scheme.alphabet.spell(code))
       return :yes
     }
+    :too_little_legible(code) => {
+      Console.print("Not repaired: too little is legible, though 1 printed code fits.")
+      print_readings(scheme, [code])
+    }
     :no_reading if printed is not none => Console.print("Not repaired: no printed code fits.")
     :no_reading => Console.print("Not repaired: no reading fits, so a character was misread.")
     :ambiguous(readings) => {
@@ -547,6 +553,10 @@ fn read_pattern(scheme: Scheme, typed: Str) -> List<Slot> {
       is_candidate(scheme, printed, forgiven, result, code)
         == counts_as_reading(scheme, printed, forgiven, typed, code)
     }
+  }
+
+  claim if succeeds {
+    is_mostly_smudged(result) == (2 * legible_count(scheme, typed) < scheme.length)
   }
 
   pattern = codes.parse_pattern(scheme.alphabet, typed)

@@ -649,6 +649,7 @@ test "with printed files, repair and check print what trying every code finds" (
     expect run_command("repair {options} {shlex.quote(smudged.typed)} --limit {limit}")
       == match fitting {
         [] => no("Not repaired: no printed code fits.\n")
+        [_] if smudged.is_over_half() => no("{too_little}{listed}")
         [only] => yes("{sample.spell(only)}\n")
         else => if fitting.size <= limit {
           no("Not repaired: {fitting.size} readings fit.\n{listed}")
@@ -795,6 +796,7 @@ test "with --misread, repair prints what trying every code finds" (
     listed = fitting.first_items(limit).map(code => "  {sample.spell(code)}\n").join("")
     expect run_command(command) == match fitting {
       [] => no(if lines is none { no_reading } else { no_printed_code })
+      [_] if lines is not none and smudged.is_over_half() => no("{too_little}{listed}")
       [only] => yes("{sample.spell(only)}\n")
       else => if fitting.size <= limit {
         no("Not repaired: {fitting.size} readings fit.\n{listed}")

@@ -141,6 +141,11 @@ pub fn Sample.smudge(self, printed: [Int], strokes: [Stroke]) -> Smudged {
   Smudged { typed, fitting, options: all_options, is_legible }
 }
 
+// Whether more than half of the characters are ? or brackets.
+pub fn Smudged.is_over_half(self) -> Bool {
+  @is_legible.count(is_plain => not is_plain) > @is_legible.size / 2
+}
+
 // A group of look-alikes. Groups may overlap, and may have a character twice.
 pub data SampleGroup { first: Digit, step: Digit, third: Digit? }
 
