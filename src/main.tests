@@ -707,11 +707,27 @@ test "without --misread, a look-alike isn't forgiven" with scenarios {
   })
 }
 
-test "--misread doesn't widen brackets, and what fits as typed comes first" with scenarios {
+test "--misread doesn't widen brackets, and with no ? what fits as typed comes first"
+    with scenarios {
   with_alike_caps(() => {
     expect run_command("repair alike SU[MN]MERO27S --misread") == yes("SUMMER027S\n")
     expect run_command("repair alike SUMMER{each("[O]", "[OQ]")}27S --misread") == no(no_reading)
-    expect run_command("repair alike SUM?ERO27S {each("", "--misread")}") == yes("SUM3ERO27S\n")
+    expect run_command("repair alike SUM[3M]ERO27S {each("", "--misread")}") == yes("SUM3ERO27S\n")
+  })
+}
+
+test "with --misread and a ?, what fits as typed is only one of the readings" with scenarios {
+  with_alike_caps(() => {
+    expect run_command("repair alike SUM?ERO27S") == yes("SUM3ERO27S\n")
+    expect run_command("repair alike SUM?ERO27S --misread")
+      == no("Not repaired: 3 readings fit.\n  SUM3ERO27S\n  SUMMER027S\n  SUMNERQ27S\n")
+    expect run_command("repair alike SUM?ERO27S --misread --limit 2")
+      == no("{more_readings}\n  SUM3ERO27S\n  SUMMER027S\n")
+    expect run_command("repair alike SUMMER?27S --misread") == yes("SUMMER027S\n")
+
+    // Among printed codes, what was typed still comes first.
+    write_file("both", "SUMMER027S\nSUM3ERO27S\n")
+    expect run_command("repair alike SUM?ERO27S --misread --printed both") == yes("SUM3ERO27S\n")
   })
 }
 
