@@ -65,6 +65,17 @@ pub spec fn legible_count(scheme: Scheme, typed: Str) -> Int {
   range_list(0, scheme.length).count(at => is_legible(typed.chars.remaining(), at))
 }
 
+// Whether one of the code's characters was typed as a ?.
+pub spec fn has_unknown(typed: [Char]) -> Bool {
+  decreases typed.size
+
+  symbol = typed.first() else return false
+  if symbol != '[' { return symbol == '?' or has_unknown(typed[1..]) }
+
+  close = typed.find(']') else return false
+  has_unknown(typed[close + 1..])
+}
+
 // The code would agree with what was typed, if one legible character were its look-alike `seen`.
 pub spec fn agrees_if_misread(
   alphabet: Alphabet,

@@ -6,8 +6,8 @@ import ./alphabet { Alphabet }
 import ./audit { is_caught }
 import ./codes {
   CodeSet, agrees, agrees_if_misread, can_complete_every_body, completes, could_be,
-  counts_as_reading, is_body, is_candidate, is_mostly_smudged, is_well_formed, legible_count,
-  may_be_printed,
+  counts_as_reading, has_unknown, is_body, is_candidate, is_mostly_smudged, is_well_formed,
+  legible_count, may_be_printed,
 }
 import ./concerns { Concerns }
 import ./design { Brief, CheckCount, Length }
@@ -450,6 +450,17 @@ fn repair_code(
   // If what's legible is right, the repair is the code that's under the cap.
   claim every code: List<Int> {
     if succeeds and result == :yes and could_be(scheme, printed, typed, code) {
+      printed_lines() is [line] and scheme.alphabet.spells(line, code)
+    }
+  }
+
+  // With a ? and no record of what was printed, that's so even if a look-alike was misread.
+  claim every code: List<Int> {
+    if succeeds
+        and result == :yes
+        and printed is none
+        and has_unknown(typed.chars.remaining())
+        and is_close(scheme, printed, forgiven, typed, code) {
       printed_lines() is [line] and scheme.alphabet.spells(line, code)
     }
   }
