@@ -1,9 +1,7 @@
 # Notes
 
 ## Open questions
-- What should `repair --misread` do when look-alikes give several valid codes? The ticket says to print
-  "that code", as if there could be only one. To choose would break rule 3, so for now it lists them as it
-  does any readings, under `Not repaired: 2 readings fit.`, and exits with 1.
+None.
 
 ## Rules that must always hold
 1. A kind of mistake is called caught only if no instance of it can pass.
@@ -21,7 +19,9 @@
 9. A saved run is never overwritten.
 10. With `--printed`, a code is called valid, or given as a reading, only if it was printed.
 11. A code that `--misread` gives me is valid, and agrees with what I typed, except that one character
-    at most has been changed to a look-alike. If anything fits what I typed, none is changed.
+    at most has been changed to a look-alike. With `--printed`, or with no `?`, none is changed if anything
+    fits what I typed. Otherwise it's never repaired if a second valid code fits, as typed or with one
+    look-alike.
 12. Without `--misread`, no command forgives a look-alike, and `check` never does.
 
 ## Other rules that a user would notice

@@ -2,7 +2,7 @@
 part proofs/codes
 
 import ./alphabet { Alphabet, is_separator }
-import ./misread { is_misread_as, is_misreading, misread_codes }
+import ./misread { first_of_both, is_misread_as, is_misreading, misread_codes }
 import ./mistakes { LookAlikes }
 import ./scheme { Scheme, weighted_sum }
 import ./search { Slot, are_all_different, is_reading, readings }
@@ -92,8 +92,8 @@ pub spec fn agrees_if_misread(
   }
 }
 
-// The readings of what was typed. `forgiven` is none without --misread, and it only counts if
-// nothing fits as typed.
+// The readings of what was typed. `forgiven` is none without --misread. With a record of what was
+// printed, or with no ?, it only counts if nothing fits as typed.
 pub spec fn counts_as_reading(
   scheme: Scheme,
   printed: CodeSet?,
@@ -101,9 +101,12 @@ pub spec fn counts_as_reading(
   typed: Str,
   code: [Int],
 ) -> Bool {
-  look_alikes = forgiven else return could_be(scheme, printed, typed, code)
-  if any other: List<Int> { could_be(scheme, printed, typed, other) } {
-    return could_be(scheme, printed, typed, code)
+  if could_be(scheme, printed, typed, code) { return true }
+
+  look_alikes = forgiven else return false
+  is_typed_first = printed is not none or not has_unknown(typed.chars.remaining())
+  if is_typed_first and any other: List<Int> { could_be(scheme, printed, typed, other) } {
+    return false
   }
 
   scheme.is_valid(code)
@@ -144,10 +147,13 @@ pub fn parse_pattern(alphabet: Alphabet, typed: Str) -> List<Slot> {
     }
   }
 
+  claim if succeeds { result.has(:unknown) == has_unknown(typed.chars.remaining()) }
+
   symbols = typed.char_list()
   var pattern = List<Slot>(), rest = symbols[..]
   while rest is [symbol, ..] {
     invariant is_well_formed(alphabet, symbols) == is_well_formed(alphabet, rest)
+    invariant has_unknown(symbols) == (pattern.has(:unknown) or has_unknown(rest))
     invariant every code: List<Int> {
       agrees(alphabet, symbols, code)
         == (pattern.size <= code.size
@@ -211,9 +217,12 @@ pub spec fn is_candidate(
   pattern: [Slot],
   code: [Int],
 ) -> Bool {
-  look_alikes = forgiven else return fits(scheme, printed, pattern, code)
-  if any other: List<Int> { fits(scheme, printed, pattern, other) } {
-    return fits(scheme, printed, pattern, code)
+  if fits(scheme, printed, pattern, code) { return true }
+
+  look_alikes = forgiven else return false
+  is_typed_first = printed is not none or not pattern.has(:unknown)
+  if is_typed_first and any other: List<Int> { fits(scheme, printed, pattern, other) } {
+    return false
   }
 
   is_misreading(scheme, look_alikes, pattern, code) and may_be_printed(printed, code)
@@ -223,9 +232,9 @@ pub fn is_mostly_smudged(pattern: [Slot]) -> Bool {
   2 * pattern.count(slot => slot is :known(_)) < pattern.size
 }
 
-// Repairs a code if exactly one reading fits, and otherwise lists up to `limit` readings. If none
-// fits the pattern itself, one character may be changed to a look-alike in `forgiven`. A printed
-// code also has to be at least half legible.
+// Repairs a code if exactly one reading fits, and otherwise lists up to `limit` readings. In a
+// reading, one character may be changed to a look-alike in `forgiven`. A printed code also has to
+// be at least half legible.
 pub fn repair(
   scheme: Scheme,
   printed: CodeSet?,
@@ -265,8 +274,12 @@ pub fn repair(
 
   // Asking for one more shows whether the list is whole, even if the limit is 1.
   var found = fitting_codes(scheme, printed, pattern, limit + 1)
-  if found.is_empty() and forgiven is some(look_alikes) {
-    found = misreadings(scheme, printed, look_alikes, pattern, limit + 1)
+
+  // A ? can make up for a misread character, so then a fit says little, unless it was printed.
+  is_in_doubt = found.is_empty() or (printed is none and pattern.has(:unknown))
+  if is_in_doubt and forgiven is some(look_alikes) {
+    misread = misreadings(scheme, printed, look_alikes, pattern, limit + 1)
+    found = first_of_both(found, misread, limit + 1)
   }
 
   match found {

@@ -62,7 +62,7 @@ data CheckOptions {
 
 data RepairOptions {
   printed: List<cli.File>,       // count only the codes in these files as readings
-  misread: Bool,                 // if nothing fits, try a look-alike in place of one character
+  misread: Bool,                 // also try a look-alike in place of one character
   limit: Limit = default_limit,  // list at most this many readings
 }
 

@@ -805,8 +805,10 @@ test "with --misread, repair prints what trying every code finds" (
     }
 
     var fitting = allowed.filter(code => smudged.fitting.has(code))
-    if fitting.is_empty() {
-      fitting = allowed.filter(code => smudged.is_misread(groups, code))
+    if fitting.is_empty() or (lines is none and smudged.typed.has('?')) {
+      fitting = allowed.filter(code => {
+        smudged.fitting.has(code) or smudged.is_misread(groups, code)
+      })
     }
 
     listed = fitting.first_items(limit).map(code => "  {sample.spell(code)}\n").join("")

@@ -116,7 +116,7 @@ fn misread_codes_at(
 }
 
 // Returns the first `limit` codes of two lists, in the alphabet's order.
-fn first_of_both(
+pub fn first_of_both(
   take first: List<List<Int>>,
   take second: List<List<Int>>,
   limit: Int,
