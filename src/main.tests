@@ -592,6 +592,24 @@ test "a printed file that's missing or wrong is refused before any answer" with 
   })
 }
 
+fn stray_file(name: Str) -> CommandResult {
+  refused("{name}: this is a file and not a code, and each file needs its own --printed")
+}
+
+test "check doesn't take a second printed file for a code" with scenarios {
+  with_caps(() => {
+    expect run_command("check caps --printed may june 4HT5N2P8DJ") == stray_file("june")
+    expect run_command("check caps --printed may june", input: "4HT5N2P8DJ") == stray_file("june")
+
+    // What a customer typed is never taken for a file.
+    write_file("b.txt", "4HT5N2P8DJ\n")
+    answers = no("b.txt: invalid, '.' isn't in the alphabet\nSUMMER027S: valid\n")
+    expect run_command("check caps --printed may -- b.txt SUMMER027S") == answers
+    expect run_command("check --printed may -- caps b.txt SUMMER027S") == answers
+    expect run_command("check caps --printed may", input: "b.txt\nSUMMER027S") == answers
+  })
+}
+
 test "repair counts only printed codes as readings" with scenarios {
   repair = "repair caps --printed may --printed june"
   first_three = "  4HT5N2P8DJ\n  K7Q2M9XB4G\n  SUMMER027S\n"
