@@ -610,6 +610,61 @@ test "check doesn't take a second printed file for a code" with scenarios {
   })
 }
 
+// What may stand as a code. Some are also the names of files.
+table Word       | typed: Str   | is_file: Bool | is_valid: Bool {
+  winner         | "SUMMER027S" | false         | true
+  valid_file     | "K7Q2M9XB4G" | true          | true
+  unprinted_file | "0000000000" | true          | true
+  failing_file   | "SUMMRE027S" | true          | false
+  short_file     | "june"       | true          | false
+  foreign_file   | "runs/b.txt" | true          | false
+  mistyped       | "SUMMER027T" | false         | false
+  folder         | "runs"       | false         | false
+  inside_file    | "june/b"     | false         | false
+  blank          | ""           | false         | false
+  number         | "-3"         | false         | false
+}
+
+test "a file's name among the codes stops check, and nothing else does" (
+  words: [Word; 3],
+  dashes_at: Digit,
+  is_printed: Bool,
+) with scenarios {
+  split = dashes_at % 5  // At 4, there's no --.
+  var typed: List<Text> = words.map(word => shlex.quote(word.typed))
+  all_typed = typed.join(" ")
+  if split <= typed.size { typed.insert(split, "--") }
+
+  command = if is_printed { "check caps --printed may" } else { "check caps" }
+  stray = words.first_items(split).first_where(word => word.is_file and not word.is_valid)
+  with_caps(() => {
+    answers = run_command("{command} -- {all_typed}")
+    expect answers.stdout.lines().size == words.size
+
+    for word in Word.all {
+      if word.is_file { write_file(word.typed, "4HT5N2P8DJ\n") }
+    }
+
+    expect run_command("{command} {typed.join(" ")}")
+      == if is_printed and stray is some(word) { stray_file(word.typed) } else { answers }
+  })
+}
+
+test "no command answers as if a second printed file weren't there" with scenarios {
+  command = each(
+    "check caps --printed may june",
+    "check --printed may june caps",
+    "repair caps --printed may june",
+    "repair --printed may june caps",
+    "draw caps --count 1 --printed may june",
+  )
+
+  with_caps(() => {
+    result = run_command("{command} {each("", "4HT5N2P8DJ")}")
+    expect result.exit_code == 2 and result.stdout.is_empty()
+  })
+}
+
 test "repair counts only printed codes as readings" with scenarios {
   repair = "repair caps --printed may --printed june"
   first_three = "  4HT5N2P8DJ\n  K7Q2M9XB4G\n  SUMMER027S\n"
