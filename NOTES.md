@@ -58,6 +58,9 @@ None.
 - `draw` knows only the runs that `--printed` names, so two that are drawn at once may share a code.
 - A run gets the same permissions as any new file, though it holds real prize codes.
 - An empty `--printed` file means that nothing was printed, so with that alone no code is valid.
+- Of the files that stand as codes, `check --printed` names only the first, before it reads any printed
+  file. A link to a file counts as one, and so does a pipe. A folder doesn't, nor a name that can't be
+  looked up.
 - `check` exits with 2 if it's given no code at all, and so does `-h` or `--help` after a scheme, since
   a script could take 0 for a valid code. `complete` with no bodies prints nothing, and exits with 0.
 - Lists of weaknesses and of readings stop at 20 unless `--limit` says otherwise.

@@ -29,7 +29,7 @@ type Command =
   // save different random codes in a new file, one on each line
   | draw(scheme: cli.File, run: cli.File, DrawOptions)
   // test each code, or each line of input
-  | check(scheme: cli.File, codes: List<Text>, CheckOptions)
+  | check(scheme: cli.File, codes: List<cli.Setting>, CheckOptions)
   // solve for smudged characters, written as ? or as [8B]
   | repair(scheme: cli.File, code: Text, RepairOptions)
 
@@ -193,7 +193,10 @@ fn run(command: Command) -> Answer {
     }
     :check(file, typed, options) => {
       scheme = load(file).scheme
-      check_codes(scheme, load_printed(scheme, options.printed), typed)
+      if not options.printed.is_empty() { refuse_stray_files(scheme, before_dashes(typed)) }
+
+      texts = typed.map(operand => "{operand.text()}")
+      check_codes(scheme, load_printed(scheme, options.printed), texts)
     }
     :repair(file, typed, options) => {
       SchemeFile { scheme, concerns } = load(file)
@@ -356,6 +359,35 @@ fn draw_run(scheme: Scheme, printed: CodeSet, count: Count, file: cli.File) -> A
       :no
     }
   }
+}
+
+// Leaves out those of a command's last operands that follow --, which a customer may have typed.
+fn before_dashes(operands: [cli.Setting]) -> [cli.Setting] {
+  args = Env.args()
+  dashes = args.find_where(arg => arg == "--") else return operands
+  after_count = args.size - dashes - 1
+
+  // The scheme may follow it too.
+  operands[..max(operands.size - after_count, 0)]
+}
+
+// With `--printed *.txt`, every file but the first stands as a code, and its winners would be
+// "never printed".
+fn refuse_stray_files(scheme: Scheme, operands: [cli.Setting]) {
+  for operand in operands {
+    _ = read_valid_code(scheme, operand.text()) catch _ {
+      if names_file(operand) {
+        advice = "this is a file and not a code, and each file needs its own --printed"
+        fail Refusal { message: "{printable(operand.text())}: {advice}" }
+      }
+    }
+  }
+}
+
+// A mistyped code may be no name at all, as when it's empty or too long, and still gets its answer.
+fn names_file(operand: cli.Setting) -> Bool {
+  stat = io.stat("{operand.setting()}") catch _ { return false }
+  stat is some(found) and found.kind is not :folder
 }
 
 fn check_codes(scheme: Scheme, printed: CodeSet?, operands: [Text]) -> Answer {
