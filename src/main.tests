@@ -458,6 +458,33 @@ test "a design that misses something says so, and is still saved" with scenarios
   })
 }
 
+test "a design that lets one wrong character through says so, even unasked" with scenarios {
+  with_tool(() => {
+    expect run_command("design pins --alphabet 0-9 --length 4 --mistakes any-swap,double") == no("""
+      Alphabet: 0123456789
+      Length: 4, with 2 check characters at the end
+      Modulus 10, weights 2 1 1 0
+      Modulus 10, weights 4 1 0 1
+      Every body can be completed.
+
+      any-swap (any two characters exchanged): caught
+      double (any two wrong characters): caught
+      single (one wrong character): NOT caught
+        at  such as  shift  meant  typed  common divisor
+        1   0 -> 5   +5     0000   5000   gcd(2, 10) = 2, gcd(4, 10) = 2
+
+      """)
+
+    // The file keeps just what was listed, so its audit doesn't mention single.
+    expect run_command("audit pins").exit_code == 0
+
+    swaps = run_command("design swaps --alphabet 0-9A-Z --length 10 --mistakes swap")
+    expect swaps.exit_code == 1
+    expect verdict_lines(swaps)
+      == ["swap (ab typed as ba): caught", "single (one wrong character): NOT caught"]
+  })
+}
+
 test "where every body is promised, the saved scheme completes every one" with scenarios {
   checks = each(1, 2)
   bodies = List.filled_by(1000, number => number.zero_pad(3))
