@@ -131,6 +131,11 @@ fn main() -> u8 {
     exits_with(catches_all(scheme, concerns), result)
   }
 
+  // Whatever was listed, a design never exits with 0 if one wrong character can pass.
+  claim every save(_, saved) returned _ {
+    result != 0 or is_caught(saved.scheme, saved.concerns.look_alikes, :single)
+  }
+
   claim every repair_code(_, _, _, _, _) returned given { exits_with(given == :yes, result) }
   claim every complete_codes(_, _) returned given { exits_with(given == :yes, result) }
   claim every draw_run(_, _, _, _) returned given { exits_with(given == :yes, result) }

@@ -485,6 +485,32 @@ test "a design that lets one wrong character through says so, even unasked" with
   })
 }
 
+test "design gives the audit's verdicts on what was listed, and on single if that's missed" (
+  asked: (Kind, Kind),
+  size: Digit,
+  length: Digit,
+  modulus: Digit?,
+  fewer: Digit,
+) with scenarios {
+  kinds = Set.of([asked.0, asked.1]).keys()
+  names = kinds.map(kind => "{kind.label}").join(",")
+  var options = "--alphabet 0-{1 + size % 4} --length {2 + length % 3} --mistakes {names}"
+  if kinds.has(:look_alike) { options.add(" --look-alikes 01") }
+  if modulus is some(given) { options.add(" --modulus {2 + given % 6}") }
+
+  with_tool(() => {
+    designed = run_command("design new {options} --limit {fewer + 1}")
+    saved = scheme_file.decode(read_file("new") else "")
+    expect saved.concerns.kinds == kinds
+
+    is_missed = slips_among(valid_codes(saved.scheme), []).any(slip => slip.kind == :single)
+    shown = if is_missed { "{names},single" } else { "{names}" }
+    audited = run_command("audit new --mistakes {shown} --limit {fewer + 1}")
+    expect designed.stdout.cut_text("\n\n").1 == audited.stdout.cut_text("\n\n").1
+    expect designed.exit_code == audited.exit_code
+  })
+}
+
 test "where every body is promised, the saved scheme completes every one" with scenarios {
   checks = each(1, 2)
   bodies = List.filled_by(1000, number => number.zero_pad(3))
