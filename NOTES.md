@@ -23,6 +23,7 @@ None.
     fits what I typed. Otherwise it's never repaired if a second valid code fits, as typed or with one
     look-alike.
 12. Without `--misread`, no command forgives a look-alike, and `check` never does.
+13. `design` never exits with 0 for a scheme that lets one wrong character through.
 
 ## Other rules that a user would notice
 - An alphabet has at least two visible characters, none twice, and no space, `-`, `,`, `?`, `[` or `]`.

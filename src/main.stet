@@ -3,7 +3,7 @@ import cli
 import io
 import system
 import ./alphabet { Alphabet }
-import ./audit { is_caught }
+import ./audit { is_caught, weaknesses }
 import ./codes {
   CodeSet, agrees, agrees_if_misread, can_complete_every_body, completes, could_be,
   counts_as_reading, has_unknown, is_body, is_candidate, is_mostly_smudged, is_well_formed,
@@ -12,7 +12,7 @@ import ./codes {
 import ./concerns { Concerns }
 import ./design { Brief, CheckCount, Length }
 import ./draw { Count, is_run }
-import ./mistakes { LookAlikes }
+import ./mistakes { Kind, LookAlikes }
 import ./report
 import ./scheme { Modulus, Scheme }
 import ./scheme_file { SchemeFile }
@@ -224,7 +224,9 @@ fn design_scheme(file: cli.File, options: DesignOptions) -> Answer {
   }
 
   claim before print_verdicts(audited, concerns, _) {
-    any save(_, saved) returned _ { saved.scheme == audited and saved.concerns == concerns }
+    any save(_, saved) returned _ {
+      saved.scheme == audited and concerns == with_missed_single(audited, saved.concerns)
+    }
   }
 
   brief = read_brief(options) catch e { fail Refusal { message: "{e}" } }
@@ -232,7 +234,23 @@ fn design_scheme(file: cli.File, options: DesignOptions) -> Answer {
   save(file, SchemeFile { scheme, concerns: brief.concerns })
   usable = report.describe_usable(scheme)
   Console.print("{report.describe(scheme)}{usable}\n")
-  print_verdicts(scheme, brief.concerns, options.limit)
+  print_verdicts(scheme, with_missed_single(scheme, brief.concerns), options.limit)
+}
+
+// The designer has to hear that one wrong character can pass, even without having asked.
+fn with_missed_single(scheme: Scheme, take concerns: Concerns) -> Concerns {
+  claim result.look_alikes == old concerns.look_alikes
+  claim if (old concerns.kinds).has(:single) or is_caught(scheme, result.look_alikes, :single) {
+    result.kinds == old concerns.kinds
+  } else {
+    result.kinds == old concerns.kinds + [Kind.single]
+  }
+
+  if not weaknesses(scheme, concerns.look_alikes, :single, 1).is_empty() {
+    concerns.kinds.push_unique(:single)
+  }
+
+  concerns
 }
 
 fn read_brief(options: DesignOptions) -> Brief {

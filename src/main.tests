@@ -345,8 +345,12 @@ test "every kind and group is examined and saved, however they're spread over op
 
     audited = run_command("audit new")
     expect verdict_lines(audited).size == kinds.size
-    expect verdict_lines(designed) == verdict_lines(audited)
     expect run_command("audit new{options}") == audited
+
+    // A modulus below the alphabet's size always misses single.
+    var verdicts = verdict_lines(audited)
+    if not kinds.has(:single) { verdicts.push("single (one wrong character): NOT caught") }
+    expect verdict_lines(designed) == verdicts
   })
 }
 
