@@ -955,6 +955,35 @@ test "with --misread, repair prints what trying every code finds" (
   })
 }
 
+// What design gives for an alphabet of 2,350, and for the modulus 10,007.
+const wide = `
+  {"alphabet": "가-딭", "checks": [
+    {"modulus": 2350, "weights": [5,3,2,3,1,2,1,1,2,1,1,0]},
+    {"modulus": 2350, "weights": [3,8,5,1,8,3,9,2,1,1,0,1]}]}
+  `
+
+const scattered = `
+  {"alphabet": "0-9A-Z", "look_alikes": ["0OQ", "1I", "8B"], "checks": [
+    {"modulus": 10007,
+      "weights": [6455,9874,3218,3125,5501,7049,4964,1067,1143,8561,4225,7335,1030,6016,1,0]},
+    {"modulus": 10007,
+      "weights": [9141,3028,6283,4940,578,1888,2965,6552,672,9195,5360,10004,4168,7482,0,1]}]}
+  `
+
+test "smudges at the start are solved in time with a large alphabet" with scenarios {
+  with_tool(() => {
+    write_file("wide", wide)
+    expect run_command("repair wide ??가가가가가가가가갈갋") == yes("딭딭가가가가가가가가갈갋\n")
+  })
+}
+
+test "smudges at the start are solved in time with a large modulus" with scenarios {
+  with_tool(() => {
+    write_file("scattered", scattered)
+    expect run_command("repair scattered ????0O1I8B0O1I8B --misread") == no(no_reading)
+  })
+}
+
 const tiny = `{"alphabet": "ABCD", "checks": [{"modulus": 5, "weights": [3, 2, 1]}]}`
 
 fn sorted_lines(path: Str) -> List<Text> {
