@@ -1,3 +1,4 @@
+import random
 import ./alphabet { Alphabet }
 import ./samples { Digit, Sample, valid_codes }
 
@@ -37,4 +38,38 @@ test "a long pattern with no reading is ruled out without trying every code" {
   var pattern = List.filled(60, Slot.unknown)
   pattern[odd_at] = :known(3)
   expect readings(scheme, pattern, 1).is_empty()
+}
+
+// Each has millions of ways to fill its smudges, and as many pairs of remainders.
+table Large    | symbols: Str | modulus: Int  | smudges: Int | brackets: Int {
+  wide         | "가-딭"      | 2351          | 2            | 3
+  widest       | "一-龥"      | 20_903        | 2            | 0
+  scattered    | "0-9A-Z"     | 10_007        | 5            | 2
+  all_brackets | "0-9A-Z"     | 1_000_000_000 | 0            | 26
+}
+
+// This relies on the tests' limit on work, which trying every way to fill the smudges is far past.
+test "a code is found in time, wherever its smudges are" (large: Large, seed: u16) {
+  alphabet = Alphabet.parse(large.symbols)
+  length = 30
+  var rng = random.new(seed)
+
+  // The last value is 1, so its weights can make up what the others lack.
+  body = List.filled_by(length - 1, _ => rng.below(alphabet.size()))
+  code = body + [1]
+  checks = List.filled_by(2, _ => {
+    start = Check { modulus: large.modulus, weights: body.map(_ => rng.below(large.modulus)) }
+    Check { ..start, weights: start.weights + [-start.remainder(body)] }
+  })
+
+  var pattern = code.map(value => Slot.known(value)), positions = List.filled_by(length, at => at)
+  rng.shuffle(edit positions)
+  for at in positions[..large.smudges] { pattern[at] = :unknown }
+  for at in positions[large.smudges..][..large.brackets] {
+    pattern[at] = :one_of([rng.below(alphabet.size()), code[at]])
+  }
+
+  scheme = Scheme { alphabet, length, checks }
+  found = readings(scheme, pattern, 1000)
+  expect found.has(code) and found.is_sorted()
 }
