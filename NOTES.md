@@ -70,11 +70,19 @@ None.
 - Time and memory grow with the product of the moduli. Ordinary schemes take under a second, and
   designing 1,000 characters against every kind takes about 45 s. Examining `double` can take many
   minutes or more with thousands of characters in the alphabet, or where a modulus in the thousands
-  has such small weights that hardly any code is valid. So can repairing many smudges where the
-  product is near a billion or more.
-- Without `--printed`, `--misread` searches once for each legible character that has a look-alike. With
-  two checks and two `?` that nothing fits, that takes 0.03 s for 20 characters and 0.4 s for 100, but a
-  minute for 1,000 if a fifth of them have look-alikes, and longer if more do.
+  has such small weights that hardly any code is valid.
+- Without `--printed`, a repair works from both ends of the code, so smudges at the start cost about the same
+  as at the end. With 16 characters of 0-9A-Z and two prime moduli of up to a million, any
+  smudges take about 2 s at most. These limits remain:
+  - With two moduli of a billion, nine `?` in 0-9A-Z take 10 s, and ten or more take minutes or longer.
+  - Legible characters between smudges add to the work. With two moduli of 10,007, `???` at each end of
+    1,000 characters takes 8 s and 3 GB.
+  - With large moduli that aren't prime, the smudges' weights can make both checks test partly the same
+    thing, and then it's slow to find that nothing fits. In an alphabet of 2,350, four such `?` take 3 s
+    and 400 MB, and five take minutes. So do many in 0-9A-Z with moduli of a million.
+  - `--misread` searches again for each legible character that has a look-alike, if there's a `?` or
+    nothing fits. With two moduli of 37 and 1,000 such characters, that takes up to 10 s. With larger
+    moduli and smudges at both ends of so long a code, it takes minutes or more.
 - Drawn and printed codes are held in memory, at about 60 bytes each and 8 more for each character, and
   twice that for those that fit a repair. Ten million of 10 characters take 1.3 GB, and 7 s to draw.
   Where only 1% of bodies can be completed, a million take 10 to 30 s. With a hand-written scheme whose

@@ -17,6 +17,14 @@ pub fn Slot.allows(self, value: Int) -> Bool {
   }
 }
 
+fn Slot.choice_count(self, alphabet_size: Size) -> Size {
+  match self {
+    :known(_) => 1
+    :one_of(choices) => choices.size
+    :unknown => alphabet_size
+  }
+}
+
 // A reading is a valid code that agrees with all that's known about each character.
 pub spec fn is_reading(scheme: Scheme, pattern: [Slot], code: [Int]) -> Bool {
   scheme.is_valid(code)
@@ -67,6 +75,19 @@ pub fn Progress.after(self, scheme: Scheme, value: Int) -> Progress {
   }
 }
 
+// Undoes `after`.
+fn Progress.before(self, scheme: Scheme, value: Int) -> Progress {
+  require 0 < @at <= scheme.length
+  claim result == progress_before(scheme, @at - 1, self, value)
+
+  at = @at - 1
+  Progress {
+    at,
+    first: add_term(scheme.first_check(), @first, at, -value),
+    last: add_term(scheme.last_check(), @last, at, -value),
+  }
+}
+
 fn add_term(check: Check, remainder: Int, at: Size, value: Int) -> Int {
   require at < check.weights.size
   claim result == remainder_after(check, remainder, at, value)
@@ -93,13 +114,81 @@ fn Puzzle.rules_out(self, progress: Progress) -> Bool {
     or progress.last % @last_divisors[progress.at] != 0
 }
 
-// A depth-first search. It never tries a dead end twice, so its work grows with the product of the
-// moduli, and not with the number of ways to fill the pattern.
+// What's been worked out backward from the end of the pattern. `levels[n]` has each progress that
+// its last n characters can finish, and `cost` is the tries that they took.
+type Endings { levels: List<Set<Progress>> = [], cost: Int = 0 }
+
+// Storing a progress takes about as long as trying this many values.
+const tries_per_entry = 8
+
+fn Endings.rules_out(self, puzzle: Puzzle, progress: Progress) -> Bool {
+  proved require @is_sound(puzzle), is_reduced(puzzle.scheme, progress)
+  claim if result { not puzzle.can_finish(progress) }
+
+  @levels.get(puzzle.scheme.length - progress.at) is some(level) and not level.has(progress)
+}
+
+// Adds as many levels as `budget` tries will pay for, counting those that it has.
+fn Endings.grow(edit self, puzzle: Puzzle, budget: Int) {
+  proved require puzzle.is_consistent(), @is_sound(puzzle)
+  claim @is_sound(puzzle)
+
+  (length, size) = (puzzle.scheme.length, puzzle.scheme.alphabet.size())
+  if @levels.is_empty() {
+    @levels.push(Set.of([Progress { at: length, first: 0, last: 0 }]))
+  }
+
+  while @levels.size < length {
+    invariant @is_sound(puzzle), not @levels.is_empty()
+
+    at = length - @levels.size
+    later = @levels[@levels.size - 1]
+    cost = @cost + size + later.size * puzzle.pattern[at].choice_count(size) * tries_per_entry
+    if cost > budget { return }
+
+    @levels.push(puzzle.step_back(at, later))
+    @cost = cost
+  }
+}
+
+// Returns each progress from which the character at `at` can lead to one of `later`.
+fn Puzzle.step_back(self, at: Size, later: Set<Progress>) -> Set<Progress> {
+  proved require @is_consistent(), at < @scheme.length, @has_all_that_finish(at + 1, later)
+  claim @has_all_that_finish(at, result)
+
+  var level = Set<Progress>()
+  for value in 0..@scheme.alphabet.size() {
+    invariant every progress in level { progress.at == at }
+    invariant every tried in 0..value { @has_all_that_go_on(at, tried, level) }
+
+    if not @pattern[at].allows(value) { continue }
+
+    spec earlier = level
+    for next in later {
+      invariant every progress in level { progress.at == at }
+      invariant every progress in earlier { level.has(progress) }
+      invariant every done in later {
+        _rest.has(done) or level.has(progress_before(@scheme, at, done, value))
+      }
+
+      level.add(next.before(@scheme, value))
+    }
+
+    proof stepping_back_misses_none(self, at, value, later, level)
+  }
+
+  level
+}
+
+// A depth-first search. It never tries a dead end twice, and it spends as long on `endings` as it
+// has lost in dead ends. So the two meet in the middle, wherever the smudges are, and a search
+// with no dead ends pays nothing for them.
 type Search {
   limit: Int,
   prefix: List<Int> = [],
   found: List<List<Int>> = [],
   dead_ends: Set<Progress> = Set(),
+  endings: Endings = Endings {},
 }
 
 // Adds the readings that begin with `prefix`, whose progress is given.
@@ -125,6 +214,10 @@ fn Search.extend(edit self, puzzle: Puzzle, progress: Progress) {
     return
   }
 
+  if not @dead_ends.is_empty() {
+    @endings.grow(puzzle, @dead_ends.size * puzzle.scheme.alphabet.size())
+  }
+
   found_before = @found.size
   for value in 0..puzzle.scheme.alphabet.size() {
     invariant @is_sound(puzzle), @prefix == old @prefix, @limit == old @limit
@@ -146,7 +239,7 @@ fn Search.extend(edit self, puzzle: Puzzle, progress: Progress) {
 
     next = progress.after(puzzle.scheme, value)
     proof progress_follows(puzzle, @prefix, progress, value, next)
-    if puzzle.rules_out(next) {
+    if puzzle.rules_out(next) or @endings.rules_out(puzzle, next) {
       proof dead_end_has_no_readings(puzzle, @prefix + [value], next)
       continue
     }

@@ -1,4 +1,5 @@
-// Why the search finds every reading, though it skips dead ends and what the divisors rule out.
+// Why the search finds every reading, though it skips dead ends, and what the divisors and the
+// endings rule out.
 part of search
 
 pub spec fn remainder_after(check: Check, remainder: Int, at: Int, value: Int) -> Int {
@@ -11,6 +12,16 @@ pub spec fn remainder_of(check: Check, prefix: [Int]) -> Int {
   require prefix.size <= check.weights.size
 
   weighted_sum(check.weights, prefix).floor_mod(check.modulus)
+}
+
+spec fn progress_before(scheme: Scheme, at: Size, next: Progress, value: Int) -> Progress {
+  require at < scheme.length
+
+  Progress {
+    at,
+    first: remainder_after(scheme.first_check(), next.first, at, -value),
+    last: remainder_after(scheme.last_check(), next.last, at, -value),
+  }
 }
 
 // Whether the pattern, from `at` on, can be filled in a way that brings both remainders to 0.
@@ -92,8 +103,39 @@ spec fn Puzzle.covers_below(self, found: [List<Int>], prefix: [Int], next: Int) 
   }
 }
 
+spec fn is_reduced(scheme: Scheme, progress: Progress) -> Bool {
+  0 <= progress.first < scheme.first_check().modulus
+    and 0 <= progress.last < scheme.last_check().modulus
+}
+
+// The level is for this position, and has every progress there that can be finished.
+spec fn Puzzle.has_all_that_finish(self, at: Int, level: Set<Progress>) -> Bool {
+  (every progress in level { progress.at == at }) and every progress: Progress {
+    if progress.at == at and is_reduced(@scheme, progress) and @can_finish(progress) {
+      level.has(progress)
+    }
+  }
+}
+
+spec fn Puzzle.has_all_that_go_on(self, at: Int, value: Int, level: Set<Progress>) -> Bool {
+  every progress: Progress {
+    if progress.at == at
+        and is_reduced(@scheme, progress)
+        and can_go_on(@scheme, @pattern, at, progress.first, progress.last, value) {
+      level.has(progress)
+    }
+  }
+}
+
+spec fn Endings.is_sound(self, puzzle: Puzzle) -> Bool {
+  every left, level in @levels {
+    puzzle.has_all_that_finish(puzzle.scheme.length - left, level)
+  }
+}
+
 spec fn Search.is_sound(self, puzzle: Puzzle) -> Bool {
-  are_all_different(@found)
+  @endings.is_sound(puzzle)
+    and are_all_different(@found)
     and every code in @found { is_reading(puzzle.scheme, puzzle.pattern, code) }
     and every progress in @dead_ends { not puzzle.can_finish(progress) }
 }
@@ -165,6 +207,47 @@ proof fn dead_end_has_no_readings(puzzle: Puzzle, prefix: [Int], progress: Progr
     if is_reading(puzzle.scheme, puzzle.pattern, code) { not begins(code, prefix) }
   } by {
     reading_can_finish(puzzle.scheme, puzzle.pattern, code, progress.at)
+  }
+}
+
+proof fn term_can_be_undone(check: Check, remainder: Int, at: Int, value: Int) {
+  require 0 <= at < check.weights.size, 0 <= remainder < check.modulus
+  claim remainder_after(check, remainder_after(check, remainder, at, value), at, -value)
+    == remainder
+
+  term = check.weights[at] * value
+  multiples.reducing_first_is_harmless(remainder + term, -term, check.modulus)
+}
+
+proof fn stepping_back_misses_none(
+  puzzle: Puzzle,
+  at: Int,
+  value: Int,
+  later: Set<Progress>,
+  level: Set<Progress>,
+) {
+  require 0 <= at < puzzle.scheme.length, 0 <= value < puzzle.scheme.alphabet.size()
+  require puzzle.has_all_that_finish(at + 1, later)
+  require every next in later { level.has(progress_before(puzzle.scheme, at, next, value)) }
+  claim puzzle.has_all_that_go_on(at, value, level)
+
+  scheme = puzzle.scheme
+  prove every progress: Progress {
+    if progress.at == at
+        and is_reduced(scheme, progress)
+        and can_go_on(scheme, puzzle.pattern, at, progress.first, progress.last, value) {
+      level.has(progress)
+    }
+  } by {
+    next = Progress {
+      at: at + 1,
+      first: remainder_after(scheme.first_check(), progress.first, at, value),
+      last: remainder_after(scheme.last_check(), progress.last, at, value),
+    }
+
+    term_can_be_undone(scheme.first_check(), progress.first, at, value)
+    term_can_be_undone(scheme.last_check(), progress.last, at, value)
+    prove later.has(next) and progress_before(scheme, at, next, value) == progress
   }
 }
 
