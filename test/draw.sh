@@ -17,6 +17,16 @@ last=$(tail -n 1 may)
 cat may | expect_exit 0 repair caps "${last%??}??" --printed /dev/stdin
 expect_equal "$(cat out)" "$last"
 
+# Brackets count as smudged, though they leave only the one code.
+expect_exit 1 repair caps "$(echo "$last" | sed 's/./[&]/g')" --printed may
+expect_equal "$(head -n 1 out)" "Not repaired: too little is legible, though 1 printed code fits."
+
+# A second file is noticed on a real disk too, even by its whole path or as a pipe.
+for name in "$PWD/may" /dev/stdin; do
+  echo "$last" | expect_exit 2 check caps --printed may "$name" "$last"
+  expect_equal "$(count 'each file needs its own --printed$' err)" 1
+done
+
 # Another process draws other codes. Of 36^10 bodies, two runs of 10 all but never share one.
 expect_exit 0 draw caps first --count 10
 expect_exit 0 draw caps second --count 10

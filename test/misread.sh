@@ -25,3 +25,13 @@ expect_exit 1 repair long "$(printf 'O%0999d' 0)" --misread
 sed -n 's/^  //p' out > listed
 expect_equal "$(head -n 1 listed)" "$(printf '%01000d' 0)"
 expect_exit 0 check long < listed
+
+# With a ?, every one of them is tried, though something fits as typed.
+expect_exit 0 repair long "$(printf '??%0998d' 0)"
+expect_equal "$(cat out)" "$(printf '%01000d' 0)"
+expect_exit 1 repair long "$(printf '??%0998d' 0)" --misread --limit 2000
+sed -n 's/^  //p' out > listed
+expect_equal "$(head -n 1 listed)" "$(printf '%01000d' 0)"
+expect_equal "$(head -n 1 out)" "Not repaired: $(count . listed) readings fit."
+LC_ALL=C sort -cu listed
+expect_exit 0 check long < listed
