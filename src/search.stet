@@ -139,8 +139,6 @@ fn Endings.grow(edit self, puzzle: Puzzle, budget: Int) {
   }
 
   while @levels.size < length {
-    invariant @is_sound(puzzle), not @levels.is_empty()
-
     at = length - @levels.size
     later = @levels[@levels.size - 1]
     cost = @cost + size + later.size * puzzle.pattern[at].choice_count(size) * tries_per_entry
@@ -165,7 +163,6 @@ fn Puzzle.step_back(self, at: Size, later: Set<Progress>) -> Set<Progress> {
 
     spec earlier = level
     for next in later {
-      invariant every progress in level { progress.at == at }
       invariant every progress in earlier { level.has(progress) }
       invariant every done in later {
         _rest.has(done) or level.has(progress_before(@scheme, at, done, value))

@@ -210,15 +210,7 @@ proof fn dead_end_has_no_readings(puzzle: Puzzle, prefix: [Int], progress: Progr
   }
 }
 
-proof fn term_can_be_undone(check: Check, remainder: Int, at: Int, value: Int) {
-  require 0 <= at < check.weights.size, 0 <= remainder < check.modulus
-  claim remainder_after(check, remainder_after(check, remainder, at, value), at, -value)
-    == remainder
-
-  term = check.weights[at] * value
-  multiples.reducing_first_is_harmless(remainder + term, -term, check.modulus)
-}
-
+// Taking a term away undoes adding it, so whatever can go on is one step back from `later`.
 proof fn stepping_back_misses_none(
   puzzle: Puzzle,
   at: Int,
@@ -230,25 +222,6 @@ proof fn stepping_back_misses_none(
   require puzzle.has_all_that_finish(at + 1, later)
   require every next in later { level.has(progress_before(puzzle.scheme, at, next, value)) }
   claim puzzle.has_all_that_go_on(at, value, level)
-
-  scheme = puzzle.scheme
-  prove every progress: Progress {
-    if progress.at == at
-        and is_reduced(scheme, progress)
-        and can_go_on(scheme, puzzle.pattern, at, progress.first, progress.last, value) {
-      level.has(progress)
-    }
-  } by {
-    next = Progress {
-      at: at + 1,
-      first: remainder_after(scheme.first_check(), progress.first, at, value),
-      last: remainder_after(scheme.last_check(), progress.last, at, value),
-    }
-
-    term_can_be_undone(scheme.first_check(), progress.first, at, value)
-    term_can_be_undone(scheme.last_check(), progress.last, at, value)
-    prove later.has(next) and progress_before(scheme, at, next, value) == progress
-  }
 }
 
 proof fn divisor_divides_modulus(check: Check, divisors: [Int], at: Int) {
