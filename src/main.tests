@@ -67,6 +67,12 @@ test "a customer who types -h, or nothing, doesn't get a yes" with scenarios {
   })
 }
 
+test "check has no answer for input that's all blank lines" with scenarios {
+  with_caps(() => {
+    expect run_command("check caps", input: "\n \n") == refused("there's no code to check")
+  })
+}
+
 test "whatever a customer types, it takes a code to get a yes" (dashes: Digit, picks: List<Digit>)
     with scenarios {
   // Too few of these are digits to make a code.
@@ -189,6 +195,31 @@ test "complete reports each body that it skips, and goes on" with scenarios {
   })
 }
 
+test "complete reads bodies in any case and grouping, and passes over blank lines" with scenarios {
+  with_caps(() => {
+    expect run_command("complete caps", input: "summer-027\n\nWINTER037\nSPRING 100\n")
+      == CommandResult {
+        exit_code: 1,
+        stdout: "SUMMER027S\nSPRING1004\n",
+        stderr: "prizecode: skipped WINTER037: no check characters fit it\n",
+      }
+  })
+}
+
+test "complete gives the first code, where both characters count in both checks" with scenarios {
+  with_tool(() => {
+    write_file(
+      "two",
+      `
+        {"alphabet": "0-9", "checks": [
+          {"modulus": 3, "weights": [1, 2, 1, 1]},
+          {"modulus": 4, "weights": [3, 1, 1, 2]}]}
+        `,
+    )
+    expect run_command("complete two 00 17 94") == yes("0000\n1703\n9410\n")
+  })
+}
+
 test "complete and check print what trying every code finds" (
   sample: Sample,
   lines: [[Digit; 5]; 4],
@@ -286,6 +317,52 @@ test "audit examines the kinds and look-alikes that it's asked to" with scenario
       .contains("\n  8   0 -> 9   +9     00000000  00000009  gcd(1, 9) = 1\n")
     expect run_command("audit ean --mistakes look-alike")
       == refused("say which characters look alike, as in --look-alikes 0O,8B")
+  })
+}
+
+const six = `
+  {"alphabet": "0-5", "mistakes": ["single", "swap"],
+    "checks": [{"modulus": 6, "weights": [3, 2, 1]}]}
+  `
+
+const six_heading = """
+  Alphabet: 012345
+  Length: 3, with 1 check character at the end
+  Modulus 6, weights 3 2 1
+
+  """
+
+test "audit lists every shift that a common divisor hides" with scenarios {
+  with_tool(() => {
+    write_file("six", six)
+    expect run_command("audit six") == no("""
+      {six_heading}
+      single (one wrong character): NOT caught
+        at  such as  shift  meant  typed  common divisor
+        1   0 -> 2   +2     000    200    gcd(3, 6) = 3
+        1   0 -> 4   +4     000    400    gcd(3, 6) = 3
+        2   0 -> 3   +3     000    030    gcd(2, 6) = 2
+      swap (ab typed as ba): caught
+
+      """)
+  })
+}
+
+test "look-alikes that audit is given are examined after the kinds that it's given" with scenarios {
+  with_tool(() => {
+    write_file("six", six)
+    expect run_command("audit six --mistakes double --look-alikes 02,15 --limit 1") == no("""
+      {six_heading}
+      double (any two wrong characters): NOT caught
+        at   such as   shift  meant  typed
+        1,2  03 -> 20  +2,-3  030    200
+        There are more. Raise --limit to see them.
+      look-alike (one character read as its look-alike): NOT caught
+        at  such as  shift  meant  typed  common divisor
+        1   0 -> 2   +2     000    200    gcd(3, 6) = 3
+        There are more. Raise --limit to see them.
+
+      """)
   })
 }
 
@@ -449,6 +526,26 @@ test "a designed scheme is saved, and the other commands use it" with scenarios 
     expect run_command("complete caps 1b00000") == yes("1B00000Q\n")
     expect run_command("check caps 1800000Q").exit_code == 1
     expect run_command("repair caps 1?00-000q") == yes("1B00000Q\n")
+  })
+}
+
+test "a prime alphabet is its own modulus, and the scheme stays as it was saved" with scenarios {
+  with_tool(() => {
+    expect run_command("design pin --alphabet 0-6 --length 4") == yes("""
+      Alphabet: 0123456
+      Length: 4, with 1 check character at the end
+      Modulus 7, weights 6 3 2 1
+      Every body can be completed.
+
+      single (one wrong character): caught
+      swap (ab typed as ba): caught
+
+      """)
+
+    saved = read_file("pin")
+    expect run_command("design pin --alphabet 0-9 --length 6")
+      == refused("pin: it already exists. Printed codes may depend on it, so choose another name")
+    expect read_file("pin") == saved
   })
 }
 
@@ -858,6 +955,13 @@ test "with --misread and a ?, what fits as typed is only one of the readings" wi
     // Among printed codes, what was typed still comes first.
     write_file("both", "SUMMER027S\nSUM3ERO27S\n")
     expect run_command("repair alike SUM?ERO27S --misread --printed both") == yes("SUM3ERO27S\n")
+  })
+}
+
+test "--misread doesn't go from one group of look-alikes on to another" with scenarios {
+  with_tool(() => {
+    write_file("chain", with_look_alikes(caps, ["0O", "OQ"]))
+    expect run_command("repair chain SUMMERQ27S --misread") == no(no_reading)
   })
 }
 
