@@ -1,10 +1,8 @@
-// The two jobs that are done on a single code: repairing it, and completing it.
-part proofs/codes
-
+// Repairs a code.
 import ./alphabet { Alphabet, is_separator }
 import ./misread { first_of_both, is_misread_as, is_misreading, misread_codes }
 import ./mistakes { LookAlikes }
-import ./scheme { Scheme, weighted_sum }
+import ./scheme { Scheme }
 import ./search { Slot, are_all_different, is_reading, readings }
 
 pub data BadBrackets {}
@@ -352,60 +350,4 @@ fn printed_where(printed: CodeSet, does_fit: fn([Int]) -> Bool) -> List<List<Int
 
   found.sort()
   found
-}
-
-// A valid code whose body is what was typed.
-pub spec fn completes(scheme: Scheme, typed: Str, code: [Int]) -> Bool {
-  scheme.is_valid(code) and scheme.alphabet.reads_as(typed, code[..scheme.body_length()])
-}
-
-// Adds the check characters to a body. Returns none if no characters can make it valid, and the
-// first code in the alphabet's order if several can.
-pub fn complete(scheme: Scheme, body: [Int]) -> List<Int>? {
-  require body.size == scheme.body_length()
-  claim if result is some(code) { scheme.is_valid(code) and code[..body.size] == body }
-  claim if result is none {
-    every code: List<Int> {
-      if scheme.is_valid(code) { code[..body.size] != body }
-    }
-  }
-
-  pattern = List.filled_by(scheme.length, at => {
-    if at < body.size { Slot.known(body[at]) } else { Slot.unknown }
-  })
-
-  readings(scheme, pattern, 1).first()
-}
-
-pub spec fn is_body(scheme: Scheme, body: [Int]) -> Bool {
-  body.size == scheme.body_length() and every value in body { 0 <= value < scheme.alphabet.size() }
-}
-
-pub spec fn can_complete_every_body(scheme: Scheme) -> Bool {
-  every body: List<Int> {
-    if is_body(scheme, body) {
-      any code: List<Int> { scheme.is_valid(code) and code[..body.size] == body }
-    }
-  }
-}
-
-// Each check has a character to itself, which can make up any remainder.
-pub spec fn has_full_check_characters(scheme: Scheme) -> Bool {
-  every own, check in scheme.checks {
-    check.modulus <= scheme.alphabet.size() and every other in 0..scheme.checks.size {
-      check.weights[scheme.body_length() + other] == if other == own { 1 } else { 0 }
-    }
-  }
-}
-
-// If this is false, some bodies may have no code.
-pub fn is_sure_to_complete(scheme: Scheme) -> Bool {
-  claim result == has_full_check_characters(scheme)
-  claim if result { can_complete_every_body(scheme) } by { full_characters_complete(scheme) }
-
-  start = scheme.body_length()
-  scheme.checks.all(check => check.modulus <= scheme.alphabet.size()) and match scheme.checks {
-    [first, second] => first.weights[start..] == [1, 0] and second.weights[start..] == [0, 1]
-    else => scheme.first_check().weights[start] == 1
-  }
 }

@@ -47,13 +47,3 @@ test "smudging a valid code never repairs it to another" (
 
   expect repair(scheme, none, none, pattern, limit + 1) == expected
 }
-
-test "a body gets the first valid code that begins with it" (sample: Sample, digits: [Digit; 5]) {
-  scheme = sample.scheme()
-  body = List.filled_by(scheme.length - scheme.checks.size, at => {
-    digits[at] % scheme.alphabet.size()
-  })
-
-  expect complete(scheme, body)
-    == valid_codes(scheme).first_where(code => code[..body.size] == body)
-}

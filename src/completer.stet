@@ -1,6 +1,6 @@
-// Gives each body the code that `codes.complete` gives it, but looks the check characters up in
-// place of searching for them, since drawing a run can take a hundred tries for each code.
-import ./codes { is_body }
+// Gives each body the code that `completion.complete` gives it, but looks the check characters up
+// in place of searching for them, since drawing a run can take a hundred tries for each code.
+import ./completion { is_body }
 import ./divisors { suffix_divisors }
 import ./scheme { Check, Scheme }
 import ./search { Progress, remainder_follows, remainder_of }

@@ -1,6 +1,5 @@
 import random
 import ./alphabet { Alphabet }
-import ./codes
 import ./samples { Sample, bodies, valid_codes }
 
 test "every body gets the first valid code that begins with it" (sample: Sample) {
@@ -23,6 +22,6 @@ test "it agrees with complete on larger schemes, whatever the check characters w
   completer = Completer(scheme)
   for _ in 0..50 {
     body = List.filled_by(scheme.body_length(), _ => rng.below(36))
-    expect completer.complete(body) == codes.complete(scheme, body)
+    expect completer.complete(body) == completion.complete(scheme, body)
   }
 }

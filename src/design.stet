@@ -3,9 +3,9 @@
 import random
 import ./alphabet { Alphabet }
 import ./audit { weaknesses }
-import ./codes {
-  can_complete_every_body, complete, full_characters_complete, has_full_check_characters,
-  is_sure_to_complete,
+import ./completion {
+  can_complete_every_body, count_completed, full_characters_complete, has_full_check_characters,
+  sample_size,
 }
 import ./concerns { Concerns }
 import ./divisors { blind_step }
@@ -93,41 +93,6 @@ fn Brief.moduli(self) -> List<Modulus> {
 
   size = @alphabet.size()
   List.filled_by(size, extra => size + extra)
-}
-
-pub const sample_size = 10_000
-
-// How many of a scheme's bodies can be completed.
-pub type Usable = every_body | whole_sample | percent(Int)
-
-// Unless the scheme is sure to complete every body, this measures its share, since the sums of
-// short codes are spread unevenly over the remainders.
-pub fn usable_share(scheme: Scheme) -> Usable {
-  claim if result is :every_body { can_complete_every_body(scheme) }
-  claim if result is :percent(_) { not can_complete_every_body(scheme) }
-
-  if is_sure_to_complete(scheme) { return :every_body }
-
-  usable = count_completed(scheme)
-  if usable == sample_size { return :whole_sample }
-  :percent((usable * 100 + sample_size / 2) / sample_size)
-}
-
-// Tries to complete `sample_size` random bodies. The seed is fixed so that a design always gets the
-// same report.
-fn count_completed(scheme: Scheme) -> Int {
-  claim if can_complete_every_body(scheme) { result == sample_size }
-
-  size = scheme.alphabet.size()
-  var rng = random.new(0), usable = 0
-  for tried in 0..sample_size {
-    invariant if can_complete_every_body(scheme) { usable == tried }
-
-    body = List.filled_by(scheme.body_length(), _ => rng.below(size))
-    if complete(scheme, body) is not none { usable += 1 }
-  }
-
-  usable
 }
 
 // With fewer successes than this, a sample says too little about their share.

@@ -1,8 +1,7 @@
 import ./mistakes { LookAlikes }
-import ./samples { valid_codes }
 import ./search { Slot, readings }
 
-fn brief_for(size: Size, length: Length, names: List<Text>, groups: List<Text> = []) -> Brief {
+pub fn brief_for(size: Size, length: Length, names: List<Text>, groups: List<Text> = []) -> Brief {
   alphabet = Alphabet.parse("0123456789ABCDEFGHIJKLMNOPQRSTUVWXYZ".first_bytes(size))
   Brief { alphabet, length, concerns: Concerns.parse(alphabet, names, groups) }
 }
@@ -135,40 +134,4 @@ test "a design has at least half of the codes that its moduli leave room for" {
   names: List<Text> = [each("single", "all")]
   scheme = design(Brief { ..brief_for(size, length, names), check_count, modulus })
   expect 2 * count_valid(scheme) >= size.pow(length) / modulus.pow(check_count)
-}
-
-test "the share of bodies that can be completed is close to the true one" {
-  modulus = each(2, 6, 7, 11, 23, 97)
-  check_count = each(1, 2)
-  scheme = design(Brief { ..brief_for(6, 5, []), check_count, modulus })
-  usable = count_usable(scheme)
-  all = 6.pow(5 - check_count)
-  if usable_share(scheme) is :percent(estimate) {
-    // The sample's error and the rounding come to under 2 points.
-    expect usable < all and (estimate * all - usable * 100).abs() < 2 * all
-  } else {
-    expect usable == all
-  }
-}
-
-fn count_usable(scheme: Scheme) -> Int {
-  Set.of(valid_codes(scheme).map(code => copy code[..scheme.length - scheme.checks.size])).size
-}
-
-test "a design promises every body exactly when its modulus is within the alphabet" {
-  (size, length, check_count) = (each(2..=5), each(3, 4), each(1, 2))
-  modulus = each(2..=size + 1)
-  scheme = design(Brief { ..brief_for(size, length, ["all"]), check_count, modulus })
-  expect (usable_share(scheme) is :every_body) == (modulus <= size)
-  if modulus <= size {
-    expect count_usable(scheme) == size.pow(length - check_count)
-  }
-}
-
-test "a small modulus isn't enough for the promise, if a check character's weight is wrong" {
-  // The last character can't make up an odd sum.
-  check = Check { modulus: 10, weights: [1, 1, 2] }
-  scheme = Scheme { alphabet: Alphabet.parse("0-9"), length: 3, checks: [check] }
-  expect count_usable(scheme) == 50
-  expect usable_share(scheme) is :percent(48..=52)
 }

@@ -5,10 +5,10 @@ import system
 import ./alphabet { Alphabet }
 import ./audit { is_caught, weaknesses }
 import ./codes {
-  CodeSet, agrees, agrees_if_misread, can_complete_every_body, completes, could_be,
-  counts_as_reading, has_unknown, is_body, is_candidate, is_mostly_smudged, is_well_formed,
-  legible_count, may_be_printed,
+  CodeSet, agrees, agrees_if_misread, could_be, counts_as_reading, has_unknown, is_candidate,
+  is_mostly_smudged, is_well_formed, legible_count, may_be_printed,
 }
+import ./completion { can_complete_every_body, completes, is_body }
 import ./concerns { Concerns }
 import ./design { Brief, CheckCount, Length }
 import ./draw { Count, is_run }
@@ -351,7 +351,7 @@ fn print_completion(scheme: Scheme, typed: Str) -> Answer {
 fn complete_code(scheme: Scheme, typed: Str) -> List<Int> {
   body = scheme.alphabet.read(typed)
   require_length(body.size, scheme.body_length())
-  codes.complete(scheme, body) else fail CodeError.no_completion
+  completion.complete(scheme, body) else fail CodeError.no_completion
 }
 
 fn draw_run(scheme: Scheme, printed: CodeSet, count: Count, file: cli.File) -> Answer {

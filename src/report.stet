@@ -1,8 +1,7 @@
 // Puts a scheme and its audit into words.
 import unicode
 import ./audit { Weakness, is_caught, shows, slips_through, weaknesses }
-import ./codes { can_complete_every_body }
-import ./design { sample_size, usable_share }
+import ./completion { can_complete_every_body, sample_size, usable_share }
 import ./divisors { factor_at }
 import ./mistakes { Kind, LookAlikes, Place }
 import ./scheme { Scheme }

@@ -1,5 +1,5 @@
 // Why every body can be completed, if each check has a character that can make up any remainder.
-part of codes
+part of completion
 
 pub proof fn full_characters_complete(scheme: Scheme) {
   require has_full_check_characters(scheme)
