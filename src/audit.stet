@@ -4,7 +4,7 @@ part proofs/audit
 import ./divisors { blind_shifts, goes_unnoticed, is_blind_shift }
 import ./mistakes { Kind, LookAlikes, Place, Shift, differ_only_at, is_mistake, is_shifted }
 import ./scheme { Scheme, Weight, weighted_sum }
-import ./search { Slot, is_reading, readings }
+import ./search { Slot, solves_pattern, solutions }
 
 // A shift that goes unnoticed at one place, with two valid codes that differ by it.
 pub data Weakness { place: Place, shift: Shift, meant: List<Int>, typed: List<Int> }
@@ -134,7 +134,7 @@ fn witness(
     var pattern = List.filled(scheme.length, Slot.unknown)
     pattern[place.second] = partner(kind, size, value, shift)
     pattern[place.first] = :known(value)
-    if readings(scheme, pattern, 1) is [meant] {
+    if solutions(scheme, pattern, 1) is [meant] {
       typed = shifted(meant, place, shift)
       proof shift_keeps_validity(scheme, place, shift, meant, typed)
       return Weakness { place, shift, meant, typed }

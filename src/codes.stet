@@ -1,9 +1,11 @@
 // Repairs a code.
 import ./alphabet { Alphabet, is_separator }
-import ./misread { first_of_both, is_misread_as, is_misreading, misread_codes }
+import ./misread {
+  first_of_both, pattern_allows_if_misread, solves_pattern_if_misread, solutions_if_misread,
+}
 import ./mistakes { LookAlikes }
 import ./scheme { Scheme }
-import ./search { Slot, are_all_different, is_reading, readings }
+import ./search { Slot, are_all_different, solves_pattern, solutions }
 
 pub data BadBrackets {}
 
@@ -21,27 +23,27 @@ pub spec fn may_be_printed(printed: CodeSet?, code: [Int]) -> Bool {
 }
 
 // What it means for a code to agree with a damaged one, as that was typed.
-pub spec fn agrees(alphabet: Alphabet, typed: [Char], code: [Int]) -> Bool {
+pub spec fn text_allows(alphabet: Alphabet, typed: [Char], code: [Int]) -> Bool {
   decreases typed.size
 
   symbol = typed.first() else return code.is_empty()
-  if is_separator(symbol) { return agrees(alphabet, typed[1..], code) }
+  if is_separator(symbol) { return text_allows(alphabet, typed[1..], code) }
 
   value = code.first() else return false
   if symbol != '[' {
     return (symbol == '?' or alphabet.stands_for(symbol, value))
-      and agrees(alphabet, typed[1..], code[1..])
+      and text_allows(alphabet, typed[1..], code[1..])
   }
 
   close = typed.find(']') else return false
   (any choice in typed[1..close] { alphabet.stands_for(choice, value) })
-    and agrees(alphabet, typed[close + 1..], code[1..])
+    and text_allows(alphabet, typed[close + 1..], code[1..])
 }
 
 // A valid code that agrees with what was typed, and may have been printed.
-pub spec fn could_be(scheme: Scheme, printed: CodeSet?, typed: Str, code: [Int]) -> Bool {
+pub spec fn fits_text(scheme: Scheme, printed: CodeSet?, typed: Str, code: [Int]) -> Bool {
   scheme.is_valid(code)
-    and agrees(scheme.alphabet, typed.chars.remaining(), code)
+    and text_allows(scheme.alphabet, typed.chars.remaining(), code)
     and may_be_printed(printed, code)
 }
 
@@ -75,7 +77,7 @@ pub spec fn has_unknown(typed: [Char]) -> Bool {
 }
 
 // The code would agree with what was typed, if one legible character were its look-alike `seen`.
-pub spec fn agrees_if_misread(
+pub spec fn text_allows_if_misread(
   alphabet: Alphabet,
   look_alikes: LookAlikes,
   typed: [Char],
@@ -85,30 +87,30 @@ pub spec fn agrees_if_misread(
     is_legible(typed, at) and any seen: Int {
       seen != code[at]
         and (any group in look_alikes.groups { group.has(seen) and group.has(code[at]) })
-        and agrees(alphabet, typed, code[..at] + [seen] + code[at + 1..])
+        and text_allows(alphabet, typed, code[..at] + [seen] + code[at + 1..])
     }
   }
 }
 
 // The readings of what was typed. `forgiven` is none without --misread. With a record of what was
 // printed, or with no ?, it only counts if nothing fits as typed.
-pub spec fn counts_as_reading(
+pub spec fn is_reading_of_text(
   scheme: Scheme,
   printed: CodeSet?,
   forgiven: LookAlikes?,
   typed: Str,
   code: [Int],
 ) -> Bool {
-  if could_be(scheme, printed, typed, code) { return true }
+  if fits_text(scheme, printed, typed, code) { return true }
 
   look_alikes = forgiven else return false
   is_typed_first = printed is not none or not has_unknown(typed.chars.remaining())
-  if is_typed_first and any other: List<Int> { could_be(scheme, printed, typed, other) } {
+  if is_typed_first and any other: List<Int> { fits_text(scheme, printed, typed, other) } {
     return false
   }
 
   scheme.is_valid(code)
-    and agrees_if_misread(scheme.alphabet, look_alikes, typed.chars.remaining(), code)
+    and text_allows_if_misread(scheme.alphabet, look_alikes, typed.chars.remaining(), code)
     and may_be_printed(printed, code)
 }
 
@@ -134,7 +136,7 @@ pub fn parse_pattern(alphabet: Alphabet, typed: Str) -> List<Slot> {
   claim succeeds == is_well_formed(alphabet, typed.chars.remaining())
   claim if succeeds {
     every code: List<Int> {
-      agrees(alphabet, typed.chars.remaining(), code)
+      text_allows(alphabet, typed.chars.remaining(), code)
         == (code.size == result.size and every at, slot in result { slot.allows(code[at]) })
     }
   }
@@ -153,10 +155,10 @@ pub fn parse_pattern(alphabet: Alphabet, typed: Str) -> List<Slot> {
     invariant is_well_formed(alphabet, symbols) == is_well_formed(alphabet, rest)
     invariant has_unknown(symbols) == (pattern.has(:unknown) or has_unknown(rest))
     invariant every code: List<Int> {
-      agrees(alphabet, symbols, code)
+      text_allows(alphabet, symbols, code)
         == (pattern.size <= code.size
           and every at, slot in pattern { slot.allows(code[at]) }
-          and agrees(alphabet, rest, code[pattern.size..]))
+          and text_allows(alphabet, rest, code[pattern.size..]))
     }
 
     invariant every at: Int {
@@ -203,27 +205,27 @@ pub type Repair =
   | ambiguous(List<List<Int>>)
   | too_many(List<List<Int>>)  // These are only the first of the readings.
 
-spec fn fits(scheme: Scheme, printed: CodeSet?, pattern: [Slot], code: [Int]) -> Bool {
-  is_reading(scheme, pattern, code) and may_be_printed(printed, code)
+spec fn fits_pattern(scheme: Scheme, printed: CodeSet?, pattern: [Slot], code: [Int]) -> Bool {
+  solves_pattern(scheme, pattern, code) and may_be_printed(printed, code)
 }
 
-// As `counts_as_reading`, for the pattern that was read.
-pub spec fn is_candidate(
+// As `is_reading_of_text`, for the pattern that was read.
+pub spec fn is_reading_of_pattern(
   scheme: Scheme,
   printed: CodeSet?,
   forgiven: LookAlikes?,
   pattern: [Slot],
   code: [Int],
 ) -> Bool {
-  if fits(scheme, printed, pattern, code) { return true }
+  if fits_pattern(scheme, printed, pattern, code) { return true }
 
   look_alikes = forgiven else return false
   is_typed_first = printed is not none or not pattern.has(:unknown)
-  if is_typed_first and any other: List<Int> { fits(scheme, printed, pattern, other) } {
+  if is_typed_first and any other: List<Int> { fits_pattern(scheme, printed, pattern, other) } {
     return false
   }
 
-  is_misreading(scheme, look_alikes, pattern, code) and may_be_printed(printed, code)
+  solves_pattern_if_misread(scheme, look_alikes, pattern, code) and may_be_printed(printed, code)
 }
 
 pub fn is_mostly_smudged(pattern: [Slot]) -> Bool {
@@ -243,21 +245,23 @@ pub fn repair(
   require pattern.size == scheme.length, limit >= 1
   claim match result {
     :repaired(only) | :too_little_legible(only) => every code: List<Int> {
-      is_candidate(scheme, printed, forgiven, pattern, code) == (code == only)
+      is_reading_of_pattern(scheme, printed, forgiven, pattern, code) == (code == only)
     }
     :no_reading => every code: List<Int> {
-      not is_candidate(scheme, printed, forgiven, pattern, code)
+      not is_reading_of_pattern(scheme, printed, forgiven, pattern, code)
     }
     :ambiguous(listed) => 2 <= listed.size <= limit
       and are_all_different(listed)
       and every code: List<Int> {
-        is_candidate(scheme, printed, forgiven, pattern, code) == listed.has(code)
+        is_reading_of_pattern(scheme, printed, forgiven, pattern, code) == listed.has(code)
       }
     :too_many(listed) => listed.size == limit
       and are_all_different(listed)
-      and every code in listed { is_candidate(scheme, printed, forgiven, pattern, code) }
+      and every code in listed {
+        is_reading_of_pattern(scheme, printed, forgiven, pattern, code)
+      }
       and any code: List<Int> {
-        is_candidate(scheme, printed, forgiven, pattern, code) and not listed.has(code)
+        is_reading_of_pattern(scheme, printed, forgiven, pattern, code) and not listed.has(code)
       }
   }
 
@@ -267,7 +271,7 @@ pub fn repair(
 
   // If what's legible is right, nobody is given a code other than the one that was printed.
   claim every meant: List<Int> {
-    if fits(scheme, printed, pattern, meant) and result is :repaired(code) { code == meant }
+    if fits_pattern(scheme, printed, pattern, meant) and result is :repaired(code) { code == meant }
   }
 
   // Asking for one more shows whether the list is whole, even if the limit is 1.
@@ -296,12 +300,13 @@ fn fitting_codes(
   enough: Int,
 ) -> List<List<Int>> {
   require pattern.size == scheme.length, enough >= 1
-  claim are_all_different(result), every code in result { fits(scheme, printed, pattern, code) }
+  claim are_all_different(result),
+    every code in result { fits_pattern(scheme, printed, pattern, code) }
   claim every code: List<Int> {
-    if result.size < enough and fits(scheme, printed, pattern, code) { result.has(code) }
+    if result.size < enough and fits_pattern(scheme, printed, pattern, code) { result.has(code) }
   }
 
-  record = printed else return readings(scheme, pattern, enough)
+  record = printed else return solutions(scheme, pattern, enough)
   printed_where(record, code => {
     scheme.accepts(code) and every at, value in code { pattern[at].allows(value) }
   })
@@ -318,19 +323,23 @@ fn misreadings(
   require pattern.size == scheme.length, enough >= 1
   claim are_all_different(result),
     every code in result {
-      is_misreading(scheme, look_alikes, pattern, code) and may_be_printed(printed, code)
+      solves_pattern_if_misread(scheme, look_alikes, pattern, code)
+        and may_be_printed(printed, code)
     }
 
   claim every code: List<Int> {
     if result.size < enough
-        and is_misreading(scheme, look_alikes, pattern, code)
+        and solves_pattern_if_misread(scheme, look_alikes, pattern, code)
         and may_be_printed(printed, code) {
       result.has(code)
     }
   }
 
-  record = printed else return misread_codes(scheme, look_alikes, pattern, enough)
-  printed_where(record, code => scheme.accepts(code) and is_misread_as(look_alikes, pattern, code))
+  record = printed else return solutions_if_misread(scheme, look_alikes, pattern, enough)
+  printed_where(
+    record,
+    code => scheme.accepts(code) and pattern_allows_if_misread(look_alikes, pattern, code),
+  )
 }
 
 // Returns the printed codes that fit, in the alphabet's order. It goes through the printed codes,

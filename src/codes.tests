@@ -20,7 +20,7 @@ test "a smudged code that's typed in any way has the readings that fit it" (
   scheme = sample.scheme()
   valid = valid_codes(scheme)
   smudged = sample.smudge(valid[Int(pick) % valid.size], strokes)
-  expect readings(scheme, parse_pattern(scheme.alphabet, smudged.typed), 1000) == smudged.fitting
+  expect solutions(scheme, parse_pattern(scheme.alphabet, smudged.typed), 1000) == smudged.fitting
 }
 
 test "smudging a valid code never repairs it to another" (

@@ -3,7 +3,7 @@ part proofs/completion
 
 import random
 import ./scheme { Scheme, weighted_sum }
-import ./search { Slot, readings }
+import ./search { Slot, solutions }
 
 // A valid code whose body is what was typed.
 pub spec fn completes(scheme: Scheme, typed: Str, code: [Int]) -> Bool {
@@ -28,7 +28,7 @@ pub fn complete(scheme: Scheme, body: [Int]) -> List<Int>? {
     if at < body.size { Slot.known(body[at]) } else { Slot.unknown }
   })
 
-  readings(scheme, pattern, 1).first()
+  solutions(scheme, pattern, 1).first()
 }
 
 pub spec fn is_body(scheme: Scheme, body: [Int]) -> Bool {

@@ -1,5 +1,5 @@
 import ./mistakes { LookAlikes }
-import ./search { Slot, readings }
+import ./search { Slot, solutions }
 
 pub fn brief_for(size: Size, length: Length, names: List<Text>, groups: List<Text> = []) -> Brief {
   alphabet = Alphabet.parse("0123456789ABCDEFGHIJKLMNOPQRSTUVWXYZ".first_bytes(size))
@@ -89,7 +89,7 @@ test "the shortest code has one check, and the largest modulus works" {
 
 test "a modulus of 97 leaves more codes than the one that's all zeros" {
   scheme = design(Brief { ..brief_for(10, 10, ["all"]), modulus: 97 })
-  expect readings(scheme, List.filled(10, Slot.unknown), 1000).size == 1000
+  expect solutions(scheme, List.filled(10, Slot.unknown), 1000).size == 1000
 }
 
 test "small weights are kept where they leave enough codes, since they catch more" {

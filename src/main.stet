@@ -5,8 +5,8 @@ import system
 import ./alphabet { Alphabet }
 import ./audit { is_caught, weaknesses }
 import ./codes {
-  CodeSet, agrees, agrees_if_misread, could_be, counts_as_reading, has_unknown, is_candidate,
-  is_mostly_smudged, is_well_formed, legible_count, may_be_printed,
+  CodeSet, text_allows, text_allows_if_misread, fits_text, is_reading_of_text, has_unknown,
+  is_reading_of_pattern, is_mostly_smudged, is_well_formed, legible_count, may_be_printed,
 }
 import ./completion { can_complete_every_body, completes, is_body }
 import ./concerns { Concerns }
@@ -16,7 +16,7 @@ import ./mistakes { Kind, LookAlikes }
 import ./report
 import ./scheme { Modulus, Scheme }
 import ./scheme_file { SchemeFile }
-import ./search { Slot, is_reading }
+import ./search { Slot, solves_pattern }
 
 // Designs check characters for printed codes, and works out which typing mistakes they catch.
 type Command =
@@ -119,8 +119,8 @@ CodeError is Shown {
   }
 }
 
-// What a function has printed to standard output, for its claims.
-spec fn printed_lines() -> [Text] { Console.print.calls.map(call => call.args.t) }
+// What a function has written to standard output, for its claims.
+spec fn stdout_lines() -> [Text] { Console.print.calls.map(call => call.args.t) }
 
 fn main() -> u8 {
   // A scheme or a run is never overwritten or removed.
@@ -280,9 +280,9 @@ fn print_verdicts(scheme: Scheme, concerns: Concerns, limit: Limit) -> Answer {
   claim (result == :yes) == catches_all(scheme, concerns)
 
   // Each kind gets its own true verdict, in order.
-  claim printed_lines().size == concerns.kinds.size,
+  claim stdout_lines().size == concerns.kinds.size,
     every at, kind in concerns.kinds {
-      report.tells_truth(scheme, concerns.look_alikes, kind, printed_lines()[at])
+      report.tells_truth(scheme, concerns.look_alikes, kind, stdout_lines()[at])
     }
 
   var answer = Answer.yes
@@ -320,14 +320,14 @@ fn complete_codes(scheme: Scheme, operands: [Text]) -> Answer {
 fn print_completion(scheme: Scheme, typed: Str) -> Answer {
   // What's printed is a valid code, and begins with the body that was typed.
   claim if result == :yes {
-    printed_lines() is [line] and any code: List<Int> {
+    stdout_lines() is [line] and any code: List<Int> {
       completes(scheme, typed, code) and scheme.alphabet.spells(line, code)
     }
   }
 
   // A body is skipped only if no valid code begins with it.
   claim if result == :no {
-    printed_lines().is_empty() and every code: List<Int> { not completes(scheme, typed, code) }
+    stdout_lines().is_empty() and every code: List<Int> { not completes(scheme, typed, code) }
   }
 
   // Where design promised that every body can be completed, none is skipped.
@@ -436,7 +436,7 @@ fn print_validity(scheme: Scheme, printed: CodeSet?, typed: Str) -> Answer {
       and may_be_printed(printed, code)
   }
 
-  claim printed_lines() is [line] and line.ends_with(": valid") == (result == :yes)
+  claim stdout_lines() is [line] and line.ends_with(": valid") == (result == :yes)
 
   check_code(scheme, printed, typed) catch e {
     Console.print("{printable(typed)}: invalid, {e}")
@@ -477,23 +477,24 @@ fn repair_code(
   claim if succeeds and (printed is none or 2 * legible_count(scheme, typed) >= scheme.length) {
     (result == :yes) == any only: List<Int> {
       every code: List<Int> {
-        counts_as_reading(scheme, printed, forgiven, typed, code) == (code == only)
+        is_reading_of_text(scheme, printed, forgiven, typed, code) == (code == only)
       }
     }
   }
 
   // The repair is that reading.
   claim every code: List<Int> {
-    if succeeds and result == :yes and counts_as_reading(scheme, printed, forgiven, typed, code) {
-      printed_lines() is [line] and scheme.alphabet.spells(line, code)
+    if succeeds and result == :yes and is_reading_of_text(scheme, printed, forgiven, typed, code) {
+      stdout_lines() is [line] and scheme.alphabet.spells(line, code)
     }
   }
 
   // Whatever it gives is valid, may have been printed, and is at most one look-alike from what was
   // typed.
   claim if succeeds and result == :yes {
-    printed_lines() is [line] and any code: List<Int> {
-      scheme.alphabet.spells(line, code) and is_close(scheme, printed, forgiven, typed, code)
+    stdout_lines() is [line] and any code: List<Int> {
+      scheme.alphabet.spells(line, code)
+        and fits_text_or_misread(scheme, printed, forgiven, typed, code)
     }
   }
 
@@ -504,8 +505,8 @@ fn repair_code(
 
   // If what's legible is right, the repair is the code that's under the cap.
   claim every code: List<Int> {
-    if succeeds and result == :yes and could_be(scheme, printed, typed, code) {
-      printed_lines() is [line] and scheme.alphabet.spells(line, code)
+    if succeeds and result == :yes and fits_text(scheme, printed, typed, code) {
+      stdout_lines() is [line] and scheme.alphabet.spells(line, code)
     }
   }
 
@@ -515,35 +516,35 @@ fn repair_code(
         and result == :yes
         and printed is none
         and has_unknown(typed.chars.remaining())
-        and is_close(scheme, printed, forgiven, typed, code) {
-      printed_lines() is [line] and scheme.alphabet.spells(line, code)
+        and fits_text_or_misread(scheme, printed, forgiven, typed, code) {
+      stdout_lines() is [line] and scheme.alphabet.spells(line, code)
     }
   }
 
   // Otherwise a heading is followed by readings, and none is left out without saying so.
   claim if succeeds and result == :no {
-    printed_lines() is [heading, ..] and heading.starts_with("Not repaired: ")
+    stdout_lines() is [heading, ..] and heading.starts_with("Not repaired: ")
   }
 
   claim if succeeds and result == :no {
-    every at in 1..printed_lines().size {
+    every at in 1..stdout_lines().size {
       any code: List<Int> {
-        counts_as_reading(scheme, printed, forgiven, typed, code)
-          and lists(scheme, printed_lines()[at], code)
+        is_reading_of_text(scheme, printed, forgiven, typed, code)
+          and lists(scheme, stdout_lines()[at], code)
       }
     }
   }
 
   claim every code: List<Int> {
-    if succeeds and result == :no and counts_as_reading(scheme, printed, forgiven, typed, code) {
-      any line in printed_lines() { line == more_readings or lists(scheme, line, code) }
+    if succeeds and result == :no and is_reading_of_text(scheme, printed, forgiven, typed, code) {
+      any line in stdout_lines() { line == more_readings or lists(scheme, line, code) }
     }
   }
 
   // A code that's properly written, and has a reading, isn't refused.
   claim every code: List<Int> {
     if is_well_formed(scheme.alphabet, typed.chars.remaining())
-        and counts_as_reading(scheme, printed, forgiven, typed, code) {
+        and is_reading_of_text(scheme, printed, forgiven, typed, code) {
       succeeds
     }
   }
@@ -565,12 +566,12 @@ fn repair_code(
     :no_reading => Console.print("Not repaired: no reading fits, so a character was misread.")
     :ambiguous(readings) => {
       // Two readings show that no code is the only one.
-      prove counts_as_reading(scheme, printed, forgiven, typed, readings[0])
-        and counts_as_reading(scheme, printed, forgiven, typed, readings[1])
+      prove is_reading_of_text(scheme, printed, forgiven, typed, readings[0])
+        and is_reading_of_text(scheme, printed, forgiven, typed, readings[1])
 
       Console.print("Not repaired: {readings.size} readings fit.")
       print_readings(scheme, readings)
-      prove every at, code in readings { lists(scheme, printed_lines()[at + 1], code) }
+      prove every at, code in readings { lists(scheme, stdout_lines()[at + 1], code) }
     }
     :too_many(readings) => {
       Console.print(more_readings)
@@ -581,7 +582,7 @@ fn repair_code(
   :no
 }
 
-spec fn is_close(
+spec fn fits_text_or_misread(
   scheme: Scheme,
   printed: CodeSet?,
   forgiven: LookAlikes?,
@@ -591,14 +592,14 @@ spec fn is_close(
   symbols = typed.chars.remaining()
   scheme.is_valid(code)
     and may_be_printed(printed, code)
-    and (agrees(scheme.alphabet, symbols, code)
+    and (text_allows(scheme.alphabet, symbols, code)
       or (forgiven is some(look_alikes)
-        and agrees_if_misread(scheme.alphabet, look_alikes, symbols, code)))
+        and text_allows_if_misread(scheme.alphabet, look_alikes, symbols, code)))
 }
 
 fn print_readings(scheme: Scheme, readings: [List<Int>]) {
-  claim printed_lines().size == readings.size,
-    every at, code in readings { lists(scheme, printed_lines()[at], code) }
+  claim stdout_lines().size == readings.size,
+    every at, code in readings { lists(scheme, stdout_lines()[at], code) }
 
   for code in readings { Console.print("  {scheme.alphabet.spell(code)}") }
 }
@@ -610,14 +611,14 @@ spec fn lists(scheme: Scheme, line: Str, code: [Int]) -> Bool {
 fn read_pattern(scheme: Scheme, typed: Str) -> List<Slot> {
   claim if succeeds {
     every code: List<Int> {
-      is_reading(scheme, result, code) == could_be(scheme, none, typed, code)
+      solves_pattern(scheme, result, code) == fits_text(scheme, none, typed, code)
     }
   }
 
   claim if succeeds {
     every printed: CodeSet?, forgiven: LookAlikes?, code: List<Int> {
-      is_candidate(scheme, printed, forgiven, result, code)
-        == counts_as_reading(scheme, printed, forgiven, typed, code)
+      is_reading_of_pattern(scheme, printed, forgiven, result, code)
+        == is_reading_of_text(scheme, printed, forgiven, typed, code)
     }
   }
 

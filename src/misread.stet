@@ -1,10 +1,15 @@
 // Finds the codes that fit a pattern if one of its legible characters was misread for a look-alike.
 import ./mistakes { LookAlikes }
 import ./scheme { Scheme }
-import ./search { Slot, are_all_different, readings }
+import ./search { Slot, are_all_different, solutions }
 
 // The code agrees with the pattern, except for a look-alike of the legible character at `at`.
-pub spec fn is_misread_at(look_alikes: LookAlikes, pattern: [Slot], code: [Int], at: Int) -> Bool {
+pub spec fn differs_by_look_alike_at(
+  look_alikes: LookAlikes,
+  pattern: [Slot],
+  code: [Int],
+  at: Int,
+) -> Bool {
   0 <= at < code.size == pattern.size
     and pattern[at] is :known(seen)
     and seen != code[at]
@@ -12,20 +17,21 @@ pub spec fn is_misread_at(look_alikes: LookAlikes, pattern: [Slot], code: [Int],
     and every other, value in code { other == at or pattern[other].allows(value) }
 }
 
-pub spec fn is_misreading(
+pub spec fn solves_pattern_if_misread(
   scheme: Scheme,
   look_alikes: LookAlikes,
   pattern: [Slot],
   code: [Int],
 ) -> Bool {
   scheme.is_valid(code)
-    and any at in 0..pattern.size { is_misread_at(look_alikes, pattern, code, at) }
+    and any at in 0..pattern.size { differs_by_look_alike_at(look_alikes, pattern, code, at) }
 }
 
 // Whether the code agrees with the pattern, except for a look-alike of one legible character.
-pub fn is_misread_as(look_alikes: LookAlikes, pattern: [Slot], code: [Int]) -> Bool {
+pub fn pattern_allows_if_misread(look_alikes: LookAlikes, pattern: [Slot], code: [Int]) -> Bool {
   require code.size == pattern.size
-  claim result == any at in 0..pattern.size { is_misread_at(look_alikes, pattern, code, at) }
+  claim result
+    == any at in 0..pattern.size { differs_by_look_alike_at(look_alikes, pattern, code, at) }
 
   var changed: Int? = none
   for at, value in code {
@@ -48,7 +54,7 @@ pub fn is_misread_as(look_alikes: LookAlikes, pattern: [Slot], code: [Int]) -> B
 
 // Returns the valid codes that could be misread as the pattern, in the alphabet's order, stopping
 // at `limit`.
-pub fn misread_codes(
+pub fn solutions_if_misread(
   scheme: Scheme,
   look_alikes: LookAlikes,
   pattern: [Slot],
@@ -56,10 +62,13 @@ pub fn misread_codes(
 ) -> List<List<Int>> {
   require pattern.size == scheme.length, limit >= 1
   claim result.size <= limit, are_all_different(result)
-  claim every code in result { is_misreading(scheme, look_alikes, pattern, code) }
+  claim every code in result {
+    solves_pattern_if_misread(scheme, look_alikes, pattern, code)
+  }
+
   claim if result.size < limit {
     every code: List<Int> {
-      if is_misreading(scheme, look_alikes, pattern, code) { result.has(code) }
+      if solves_pattern_if_misread(scheme, look_alikes, pattern, code) { result.has(code) }
     }
   }
 
@@ -67,25 +76,28 @@ pub fn misread_codes(
   for at in 0..pattern.size {
     invariant every code in found {
       scheme.is_valid(code)
-        and any done in 0..at { is_misread_at(look_alikes, pattern, code, done) }
+        and any done in 0..at { differs_by_look_alike_at(look_alikes, pattern, code, done) }
     }
 
     invariant if found.size < limit {
       every code: List<Int>, done: Int {
-        if done < at and scheme.is_valid(code) and is_misread_at(look_alikes, pattern, code, done) {
+        if done < at
+            and scheme.is_valid(code)
+            and differs_by_look_alike_at(look_alikes, pattern, code, done) {
           found.has(code)
         }
       }
     }
 
     // A later position may give codes that come earlier, so every position is tried.
-    found = first_of_both(found, misread_codes_at(scheme, look_alikes, pattern, at, limit), limit)
+    found =
+      first_of_both(found, solutions_if_misread_at(scheme, look_alikes, pattern, at, limit), limit)
   }
 
   found
 }
 
-fn misread_codes_at(
+fn solutions_if_misread_at(
   scheme: Scheme,
   look_alikes: LookAlikes,
   pattern: [Slot],
@@ -95,12 +107,12 @@ fn misread_codes_at(
   require at < pattern.size == scheme.length, limit >= 1
   claim are_all_different(result)
   claim every code in result {
-    scheme.is_valid(code) and is_misread_at(look_alikes, pattern, code, at)
+    scheme.is_valid(code) and differs_by_look_alike_at(look_alikes, pattern, code, at)
   }
 
   claim if result.size < limit {
     every code: List<Int> {
-      if scheme.is_valid(code) and is_misread_at(look_alikes, pattern, code, at) {
+      if scheme.is_valid(code) and differs_by_look_alike_at(look_alikes, pattern, code, at) {
         result.has(code)
       }
     }
@@ -112,7 +124,7 @@ fn misread_codes_at(
 
   var changed = copy pattern
   changed[at] = :one_of(others)
-  readings(scheme, changed, limit)
+  solutions(scheme, changed, limit)
 }
 
 // Returns the first `limit` codes of two lists, in the alphabet's order.

@@ -15,9 +15,10 @@ test "the codes that could be misread are those that trying every code finds" (
   look_alikes = LookAlikes { groups: sample.groups(sample_groups) }
 
   expected = valid.filter(code => smudged.is_misread(look_alikes.groups, code))
-  expect valid.filter(code => is_misread_as(look_alikes, pattern, code)) == expected
-  expect misread_codes(scheme, look_alikes, pattern, 1000) == expected
-  expect misread_codes(scheme, look_alikes, pattern, fewer + 1) == expected.first_items(fewer + 1)
+  expect valid.filter(code => pattern_allows_if_misread(look_alikes, pattern, code)) == expected
+  expect solutions_if_misread(scheme, look_alikes, pattern, 1000) == expected
+  expect solutions_if_misread(scheme, look_alikes, pattern, fewer + 1)
+    == expected.first_items(fewer + 1)
 }
 
 test "two characters are look-alikes only if one group has both" {

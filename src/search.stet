@@ -25,8 +25,8 @@ fn Slot.choice_count(self, alphabet_size: Size) -> Size {
   }
 }
 
-// A reading is a valid code that agrees with all that's known about each character.
-pub spec fn is_reading(scheme: Scheme, pattern: [Slot], code: [Int]) -> Bool {
+// A solution is a valid code that agrees with all that's known about each character.
+pub spec fn solves_pattern(scheme: Scheme, pattern: [Slot], code: [Int]) -> Bool {
   scheme.is_valid(code)
     and code.size == pattern.size
     and every at, value in code { pattern[at].allows(value) }
@@ -39,13 +39,13 @@ pub spec fn are_all_different(codes: [List<Int>]) -> Bool {
 }
 
 // Returns the valid codes that fit the pattern, in the alphabet's order, stopping at `limit`.
-pub fn readings(scheme: Scheme, pattern: [Slot], limit: Int) -> List<List<Int>> {
+pub fn solutions(scheme: Scheme, pattern: [Slot], limit: Int) -> List<List<Int>> {
   require pattern.size == scheme.length, limit >= 1
   claim result.size <= limit, are_all_different(result)
-  claim every code in result { is_reading(scheme, pattern, code) }
+  claim every code in result { solves_pattern(scheme, pattern, code) }
   claim if result.size < limit {
     every code: List<Int> {
-      if is_reading(scheme, pattern, code) { result.has(code) }
+      if solves_pattern(scheme, pattern, code) { result.has(code) }
     }
   }
 
@@ -188,7 +188,7 @@ type Search {
   endings: Endings = Endings {},
 }
 
-// Adds the readings that begin with `prefix`, whose progress is given.
+// Adds the solutions that begin with `prefix`, whose progress is given.
 fn Search.extend(edit self, puzzle: Puzzle, progress: Progress) {
   proved require puzzle.is_consistent(), puzzle.has_progress(@prefix, progress), @is_sound(puzzle)
   proved require @found.size < @limit, every code in @found { not begins(code, @prefix) }
@@ -202,12 +202,12 @@ fn Search.extend(edit self, puzzle: Puzzle, progress: Progress) {
   claim if @found.size < @limit { puzzle.covers(@found, @prefix) }
 
   if progress.at == puzzle.scheme.length {
-    proof whole_prefix_is_reading(puzzle, @prefix, progress)
+    proof whole_prefix_is_solution(puzzle, @prefix, progress)
     return @found.push(@prefix)
   }
 
   if @dead_ends.has(progress) {
-    proof dead_end_has_no_readings(puzzle, @prefix, progress)
+    proof dead_end_has_no_solutions(puzzle, @prefix, progress)
     return
   }
 
@@ -237,7 +237,7 @@ fn Search.extend(edit self, puzzle: Puzzle, progress: Progress) {
     next = progress.after(puzzle.scheme, value)
     proof progress_follows(puzzle, @prefix, progress, value, next)
     if puzzle.rules_out(next) or @endings.rules_out(puzzle, next) {
-      proof dead_end_has_no_readings(puzzle, @prefix + [value], next)
+      proof dead_end_has_no_solutions(puzzle, @prefix + [value], next)
       continue
     }
 

@@ -4,7 +4,7 @@ import ./samples { Digit, Sample, valid_codes }
 
 type Mark = legible(Digit) | either(Digit, Digit) | smudged
 
-test "the readings are those that trying every code finds" (
+test "the solutions are those that trying every code finds" (
   sample: Sample,
   marks: [Mark; 5],
   fewer: Digit,
@@ -26,18 +26,18 @@ test "the readings are those that trying every code finds" (
     }
   }
 
-  expect readings(scheme, pattern, 1000) == expected
-  expect readings(scheme, pattern, fewer + 1) == expected.first_items(fewer + 1)
+  expect solutions(scheme, pattern, 1000) == expected
+  expect solutions(scheme, pattern, fewer + 1) == expected.first_items(fewer + 1)
 }
 
-test "a long pattern with no reading is ruled out without trying every code" {
+test "a long pattern with no solution is ruled out without trying every code" {
   // Every weight but one is even, so the value at that position can't be odd.
   odd_at = each(0, 30, 59)
   check = Check { modulus: 10, weights: List.filled_by(60, at => if at == odd_at { 1 } else { 2 }) }
   scheme = Scheme { alphabet: Alphabet.parse("0-9"), length: 60, checks: [check] }
   var pattern = List.filled(60, Slot.unknown)
   pattern[odd_at] = :known(3)
-  expect readings(scheme, pattern, 1).is_empty()
+  expect solutions(scheme, pattern, 1).is_empty()
 }
 
 // Each has millions of ways to fill its smudges, and as many pairs of remainders.
@@ -70,6 +70,6 @@ test "a code is found in time, wherever its smudges are" (large: Large, seed: u1
   }
 
   scheme = Scheme { alphabet, length, checks }
-  found = readings(scheme, pattern, 1000)
+  found = solutions(scheme, pattern, 1000)
   expect found.has(code) and found.is_sorted()
 }

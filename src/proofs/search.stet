@@ -1,4 +1,4 @@
-// Why the search finds every reading, though it skips dead ends, and what the divisors and the
+// Why the search finds every solution, though it skips dead ends, and what the divisors and the
 // endings rule out.
 part of search
 
@@ -88,13 +88,13 @@ spec fn extends(before: [List<Int>], after: [List<Int>], prefix: [Int]) -> Bool 
 
 spec fn Puzzle.covers(self, found: [List<Int>], prefix: [Int]) -> Bool {
   every code: List<Int> {
-    if is_reading(@scheme, @pattern, code) and begins(code, prefix) { found.has(code) }
+    if solves_pattern(@scheme, @pattern, code) and begins(code, prefix) { found.has(code) }
   }
 }
 
 spec fn Puzzle.covers_below(self, found: [List<Int>], prefix: [Int], next: Int) -> Bool {
   every code: List<Int> {
-    if is_reading(@scheme, @pattern, code)
+    if solves_pattern(@scheme, @pattern, code)
         and begins(code, prefix)
         and prefix.size < code.size
         and code[prefix.size] < next {
@@ -136,7 +136,7 @@ spec fn Endings.is_sound(self, puzzle: Puzzle) -> Bool {
 spec fn Search.is_sound(self, puzzle: Puzzle) -> Bool {
   @endings.is_sound(puzzle)
     and are_all_different(@found)
-    and every code in @found { is_reading(puzzle.scheme, puzzle.pattern, code) }
+    and every code in @found { solves_pattern(puzzle.scheme, puzzle.pattern, code) }
     and every progress in @dead_ends { not puzzle.can_finish(progress) }
 }
 
@@ -169,14 +169,14 @@ proof fn progress_follows(
   remainder_follows(puzzle.scheme.last_check(), prefix, value)
 }
 
-proof fn whole_prefix_is_reading(puzzle: Puzzle, prefix: [Int], progress: Progress) {
+proof fn whole_prefix_is_solution(puzzle: Puzzle, prefix: [Int], progress: Progress) {
   require puzzle.has_progress(prefix, progress), progress.at == puzzle.scheme.length
   require progress.first == 0, progress.last == 0
-  claim is_reading(puzzle.scheme, puzzle.pattern, prefix)
+  claim solves_pattern(puzzle.scheme, puzzle.pattern, prefix)
 }
 
-proof fn reading_can_finish(scheme: Scheme, pattern: [Slot], code: [Int], at: Int) {
-  require is_reading(scheme, pattern, code), 0 <= at <= code.size
+proof fn solution_can_finish(scheme: Scheme, pattern: [Slot], code: [Int], at: Int) {
+  require solves_pattern(scheme, pattern, code), 0 <= at <= code.size
   decreases code.size - at
   claim can_finish(
     scheme,
@@ -187,7 +187,7 @@ proof fn reading_can_finish(scheme: Scheme, pattern: [Slot], code: [Int], at: In
   )
 
   if at < code.size {
-    reading_can_finish(scheme, pattern, code, at + 1)
+    solution_can_finish(scheme, pattern, code, at + 1)
     remainder_follows(scheme.first_check(), code[..at], code[at])
     remainder_follows(scheme.last_check(), code[..at], code[at])
     prove can_go_on(
@@ -201,12 +201,12 @@ proof fn reading_can_finish(scheme: Scheme, pattern: [Slot], code: [Int], at: In
   }
 }
 
-proof fn dead_end_has_no_readings(puzzle: Puzzle, prefix: [Int], progress: Progress) {
+proof fn dead_end_has_no_solutions(puzzle: Puzzle, prefix: [Int], progress: Progress) {
   require puzzle.has_progress(prefix, progress), not puzzle.can_finish(progress)
   claim every code: List<Int> {
-    if is_reading(puzzle.scheme, puzzle.pattern, code) { not begins(code, prefix) }
+    if solves_pattern(puzzle.scheme, puzzle.pattern, code) { not begins(code, prefix) }
   } by {
-    reading_can_finish(puzzle.scheme, puzzle.pattern, code, progress.at)
+    solution_can_finish(puzzle.scheme, puzzle.pattern, code, progress.at)
   }
 }
 
