@@ -4,19 +4,21 @@ import io
 import system
 import ./alphabet { Alphabet }
 import ./audit { is_caught, weaknesses }
-import ./codes {
-  CodeSet, text_allows, text_allows_if_misread, fits_text, is_reading_of_text, has_unknown,
-  is_reading_of_pattern, is_mostly_smudged, is_well_formed, legible_count, may_be_printed,
-}
 import ./completion { can_complete_every_body, completes, is_body }
 import ./concerns { Concerns }
 import ./design { Brief, CheckCount, Length }
 import ./draw { Count, is_run }
 import ./mistakes { Kind, LookAlikes }
+import ./pattern { parse_pattern }
+import ./printed { CodeSet, may_be_printed }
+import ./repair { is_mostly_smudged, is_reading_of_pattern }
 import ./report
 import ./scheme { Modulus, Scheme }
 import ./scheme_file { SchemeFile }
 import ./search { Slot, solves_pattern }
+import ./typed_text {
+  fits_text, fits_text_or_misread, has_unknown, is_reading_of_text, is_well_formed, legible_count,
+}
 
 // Designs check characters for printed codes, and works out which typing mistakes they catch.
 type Command =
@@ -553,7 +555,7 @@ fn repair_code(
     fail Refusal { message: "{printable(typed)}: {e}" }
   }
 
-  match codes.repair(scheme, printed, forgiven, pattern, limit) {
+  match repair.repair(scheme, printed, forgiven, pattern, limit) {
     :repaired(code) => {
       Console.print(scheme.alphabet.spell(code))
       return :yes
@@ -580,21 +582,6 @@ fn repair_code(
   }
 
   :no
-}
-
-spec fn fits_text_or_misread(
-  scheme: Scheme,
-  printed: CodeSet?,
-  forgiven: LookAlikes?,
-  typed: Str,
-  code: [Int],
-) -> Bool {
-  symbols = typed.chars.remaining()
-  scheme.is_valid(code)
-    and may_be_printed(printed, code)
-    and (text_allows(scheme.alphabet, symbols, code)
-      or (forgiven is some(look_alikes)
-        and text_allows_if_misread(scheme.alphabet, look_alikes, symbols, code)))
 }
 
 fn print_readings(scheme: Scheme, readings: [List<Int>]) {
@@ -626,7 +613,7 @@ fn read_pattern(scheme: Scheme, typed: Str) -> List<Slot> {
     is_mostly_smudged(result) == (2 * legible_count(scheme, typed) < scheme.length)
   }
 
-  pattern = codes.parse_pattern(scheme.alphabet, typed)
+  pattern = parse_pattern(scheme.alphabet, typed)
   require_length(pattern.size, scheme.length)
   pattern
 }

@@ -1,4 +1,4 @@
-import ./codes { parse_pattern }
+import ./pattern { parse_pattern }
 import ./samples { Digit, Sample, SampleGroup, Stroke, valid_codes }
 
 test "the codes that could be misread are those that trying every code finds" (

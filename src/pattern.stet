@@ -1,0 +1,79 @@
+// Reads a damaged code as a pattern, which has a slot for each character.
+import ./alphabet { Alphabet, is_separator }
+import ./search { Slot }
+import ./typed_text { has_unknown, is_legible, is_well_formed, text_allows }
+
+pub data BadBrackets {}
+
+pub BadBrackets is Shown {
+  fn text(self) -> Text {
+    "brackets go around the choices for one character, as in [8B]"
+  }
+}
+
+// Reads a damaged code, in which ? is any character and [8B] is either 8 or B.
+pub fn parse_pattern(alphabet: Alphabet, typed: Str) -> List<Slot> {
+  claim succeeds == is_well_formed(alphabet, typed.chars.remaining())
+  claim if succeeds {
+    every code: List<Int> {
+      text_allows(alphabet, typed.chars.remaining(), code)
+        == (code.size == result.size and every at, slot in result { slot.allows(code[at]) })
+    }
+  }
+
+  claim if succeeds {
+    every at, slot in result {
+      (slot is :known(_)) == is_legible(typed.chars.remaining(), at)
+    }
+  }
+
+  claim if succeeds { result.has(:unknown) == has_unknown(typed.chars.remaining()) }
+
+  symbols = typed.char_list()
+  var pattern = List<Slot>(), rest = symbols[..]
+  while rest is [symbol, ..] {
+    invariant is_well_formed(alphabet, symbols) == is_well_formed(alphabet, rest)
+    invariant has_unknown(symbols) == (pattern.has(:unknown) or has_unknown(rest))
+    invariant every code: List<Int> {
+      text_allows(alphabet, symbols, code)
+        == (pattern.size <= code.size
+          and every at, slot in pattern { slot.allows(code[at]) }
+          and text_allows(alphabet, rest, code[pattern.size..]))
+    }
+
+    invariant every at: Int {
+      if at >= pattern.size {
+        is_legible(symbols, at) == is_legible(rest, at - pattern.size)
+      }
+    }
+
+    if symbol == '[' {
+      close = rest.find(']') else fail BadBrackets {}
+      pattern.push(parse_choices(alphabet, rest[1..close]))
+      rest = rest[close + 1..]
+      continue
+    }
+
+    if symbol == ']' { fail BadBrackets {} }
+    if not is_separator(symbol) {
+      pattern.push(if symbol == '?' { :unknown } else { :known(alphabet.value_of(symbol)) })
+    }
+
+    rest = rest[1..]
+  }
+
+  pattern
+}
+
+// If a hyphen were skipped here, [0-9] would mean just 0 or 9, and could be repaired wrongly.
+fn parse_choices(alphabet: Alphabet, choices: [Char]) -> Slot {
+  claim succeeds == (choices.size > 0 and every choice in choices { alphabet.knows(choice) })
+  claim if succeeds {
+    every value: Int {
+      result.allows(value) == any choice in choices { alphabet.stands_for(choice, value) }
+    }
+  }
+
+  if choices.is_empty() { fail BadBrackets {} }
+  :one_of(choices.map(choice => alphabet.value_of(choice)))
+}
