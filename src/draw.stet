@@ -4,11 +4,11 @@
 // These win prizes, so every choice comes from the Random port, and never from a seeded generator.
 // `random_id` would ask the system for each one, which is slower, and only helps a process that's
 // copied as it runs.
+import ./code_lists { are_all_different }
 import ./completer { Completer }
 import ./completion { is_body }
 import ./printed { CodeSet }
 import ./scheme { Scheme }
-import ./search { are_all_different }
 
 pub type Count = Int where 1 <= it <= 10_000_000
 

@@ -9,9 +9,9 @@ import ./concerns { Concerns }
 import ./design { Brief, CheckCount, Length }
 import ./draw { Count, is_run }
 import ./mistakes { Kind, LookAlikes }
-import ./pattern { parse_pattern }
+import ./pattern { is_mostly_smudged, is_reading_of_pattern, parse_pattern }
 import ./printed { CodeSet, may_be_printed }
-import ./repair { is_mostly_smudged, is_reading_of_pattern }
+import ./repair
 import ./report
 import ./scheme { Modulus, Scheme }
 import ./scheme_file { SchemeFile }

@@ -1,7 +1,64 @@
-// Reads a damaged code as a pattern, which has a slot for each character.
+// Reads a damaged code as a pattern, which has a slot for each character, and says which codes
+// are its readings.
 import ./alphabet { Alphabet, is_separator }
-import ./search { Slot }
+import ./mistakes { LookAlikes }
+import ./printed { CodeSet, may_be_printed }
+import ./scheme { Scheme }
+import ./search { Slot, solves_pattern }
 import ./typed_text { has_unknown, is_legible, is_well_formed, text_allows }
+
+// As `fits_text`, for the pattern that was read.
+pub spec fn fits_pattern(scheme: Scheme, printed: CodeSet?, pattern: [Slot], code: [Int]) -> Bool {
+  solves_pattern(scheme, pattern, code) and may_be_printed(printed, code)
+}
+
+// The code agrees with the pattern, except for a look-alike of the legible character at `at`.
+pub spec fn differs_by_look_alike_at(
+  look_alikes: LookAlikes,
+  pattern: [Slot],
+  code: [Int],
+  at: Int,
+) -> Bool {
+  0 <= at < code.size == pattern.size
+    and pattern[at] is :known(seen)
+    and seen != code[at]
+    and (any group in look_alikes.groups { group.has(seen) and group.has(code[at]) })
+    and every other, value in code { other == at or pattern[other].allows(value) }
+}
+
+// A valid code that would agree with the pattern, if one legible character were its look-alike.
+pub spec fn solves_pattern_if_misread(
+  scheme: Scheme,
+  look_alikes: LookAlikes,
+  pattern: [Slot],
+  code: [Int],
+) -> Bool {
+  scheme.is_valid(code)
+    and any at in 0..pattern.size { differs_by_look_alike_at(look_alikes, pattern, code, at) }
+}
+
+// As `is_reading_of_text`, for the pattern that was read.
+pub spec fn is_reading_of_pattern(
+  scheme: Scheme,
+  printed: CodeSet?,
+  forgiven: LookAlikes?,
+  pattern: [Slot],
+  code: [Int],
+) -> Bool {
+  if fits_pattern(scheme, printed, pattern, code) { return true }
+
+  look_alikes = forgiven else return false
+  is_typed_first = printed is not none or not pattern.has(:unknown)
+  if is_typed_first and any other: List<Int> { fits_pattern(scheme, printed, pattern, other) } {
+    return false
+  }
+
+  solves_pattern_if_misread(scheme, look_alikes, pattern, code) and may_be_printed(printed, code)
+}
+
+pub fn is_mostly_smudged(pattern: [Slot]) -> Bool {
+  2 * pattern.count(slot => slot is :known(_)) < pattern.size
+}
 
 pub data BadBrackets {}
 

@@ -1,5 +1,5 @@
 // The record of which codes were printed.
-import ./search { are_all_different }
+import ./code_lists { are_all_different }
 
 pub type CodeSet = Set<List<Int>>
 

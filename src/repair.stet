@@ -1,11 +1,13 @@
-// Repairs a code.
-import ./misread {
-  first_of_both, pattern_allows_if_misread, solves_pattern_if_misread, solutions_if_misread,
-}
+// Finds a pattern's readings, with or without --misread, and decides whether that repairs the code.
+import ./code_lists { are_all_different, first_of_both }
 import ./mistakes { LookAlikes }
-import ./printed { CodeSet, may_be_printed, printed_where }
+import ./pattern {
+  differs_by_look_alike_at, fits_pattern, is_mostly_smudged, is_reading_of_pattern,
+  solves_pattern_if_misread,
+}
+import ./printed { CodeSet, printed_where }
 import ./scheme { Scheme }
-import ./search { Slot, are_all_different, solves_pattern, solutions }
+import ./search { Slot, solutions }
 
 pub type Repair =
   | repaired(List<Int>)
@@ -13,33 +15,6 @@ pub type Repair =
   | no_reading
   | ambiguous(List<List<Int>>)
   | too_many(List<List<Int>>)  // These are only the first of the readings.
-
-spec fn fits_pattern(scheme: Scheme, printed: CodeSet?, pattern: [Slot], code: [Int]) -> Bool {
-  solves_pattern(scheme, pattern, code) and may_be_printed(printed, code)
-}
-
-// As `is_reading_of_text`, for the pattern that was read.
-pub spec fn is_reading_of_pattern(
-  scheme: Scheme,
-  printed: CodeSet?,
-  forgiven: LookAlikes?,
-  pattern: [Slot],
-  code: [Int],
-) -> Bool {
-  if fits_pattern(scheme, printed, pattern, code) { return true }
-
-  look_alikes = forgiven else return false
-  is_typed_first = printed is not none or not pattern.has(:unknown)
-  if is_typed_first and any other: List<Int> { fits_pattern(scheme, printed, pattern, other) } {
-    return false
-  }
-
-  solves_pattern_if_misread(scheme, look_alikes, pattern, code) and may_be_printed(printed, code)
-}
-
-pub fn is_mostly_smudged(pattern: [Slot]) -> Bool {
-  2 * pattern.count(slot => slot is :known(_)) < pattern.size
-}
 
 // Repairs a code if exactly one reading fits, and otherwise lists up to `limit` readings. In a
 // reading, one character may be changed to a look-alike in `forgiven`. A printed code also has to
@@ -84,13 +59,10 @@ pub fn repair(
   }
 
   // Asking for one more shows whether the list is whole, even if the limit is 1.
-  var found = fitting_codes(scheme, printed, pattern, limit + 1)
-
-  // A ? can make up for a misread character, so then a fit says little, unless it was printed.
-  is_in_doubt = found.is_empty() or (printed is none and pattern.has(:unknown))
-  if is_in_doubt and forgiven is some(look_alikes) {
-    misread = misreadings(scheme, printed, look_alikes, pattern, limit + 1)
-    found = first_of_both(found, misread, limit + 1)
+  found = if printed is some(record) {
+    printed_readings(scheme, record, forgiven, pattern)
+  } else {
+    search_for_readings(scheme, forgiven, pattern, limit + 1)
   }
 
   match found {
@@ -101,52 +73,161 @@ pub fn repair(
   }
 }
 
-// Returns all of the codes that fit, or at least the first `enough`.
-fn fitting_codes(
+// Returns every reading among the printed codes. Look-alikes only count if nothing fits as typed.
+fn printed_readings(
   scheme: Scheme,
-  printed: CodeSet?,
+  printed: CodeSet,
+  forgiven: LookAlikes?,
   pattern: [Slot],
-  enough: Int,
 ) -> List<List<Int>> {
-  require pattern.size == scheme.length, enough >= 1
-  claim are_all_different(result),
-    every code in result { fits_pattern(scheme, printed, pattern, code) }
+  require pattern.size == scheme.length
+  claim are_all_different(result)
   claim every code: List<Int> {
-    if result.size < enough and fits_pattern(scheme, printed, pattern, code) { result.has(code) }
+    result.has(code) == is_reading_of_pattern(scheme, printed, forgiven, pattern, code)
   }
 
-  record = printed else return solutions(scheme, pattern, enough)
-  printed_where(record, code => {
-    scheme.accepts(code) and every at, value in code { pattern[at].allows(value) }
+  as_typed = printed_where(printed, code => scheme.accepts(code) and pattern_allows(pattern, code))
+
+  // This gives the claim its first half, which the prover is otherwise slow to find.
+  prove every code: List<Int> {
+    as_typed.has(code) == fits_pattern(scheme, printed, pattern, code)
+  }
+
+  look_alikes = forgiven else return as_typed
+  if not as_typed.is_empty() { return as_typed }
+
+  printed_where(printed, code => {
+    scheme.accepts(code) and pattern_allows_if_misread(look_alikes, pattern, code)
   })
 }
 
-// Returns all of the codes that fit if one character was misread, or at least the first `enough`.
-fn misreadings(
-  scheme: Scheme,
-  printed: CodeSet?,
-  look_alikes: LookAlikes,
-  pattern: [Slot],
-  enough: Int,
-) -> List<List<Int>> {
-  require pattern.size == scheme.length, enough >= 1
-  claim are_all_different(result),
-    every code in result {
-      solves_pattern_if_misread(scheme, look_alikes, pattern, code)
-        and may_be_printed(printed, code)
+fn pattern_allows(pattern: [Slot], code: [Int]) -> Bool {
+  require code.size == pattern.size
+
+  every at, value in code { pattern[at].allows(value) }
+}
+
+// Whether the code agrees with the pattern, except for a look-alike of one legible character.
+fn pattern_allows_if_misread(look_alikes: LookAlikes, pattern: [Slot], code: [Int]) -> Bool {
+  require code.size == pattern.size
+  claim result
+    == any at in 0..pattern.size { differs_by_look_alike_at(look_alikes, pattern, code, at) }
+
+  var changed: Int? = none
+  for at, value in code {
+    invariant every done in 0..at { pattern[done].allows(code[done]) == (changed != some(done)) }
+    invariant if changed is some(earlier) {
+      0 <= earlier < at
+        and pattern[earlier] is :known(seen)
+        and look_alikes.confuses(seen, code[earlier])
     }
 
+    if pattern[at].allows(value) { continue }
+
+    :known(seen) = pattern[at] else return false
+    if changed is not none or not look_alikes.confuses(seen, value) { return false }
+    changed = at
+  }
+
+  changed is not none
+}
+
+// Returns the readings where there's no record of what was printed, stopping at `limit`.
+fn search_for_readings(
+  scheme: Scheme,
+  forgiven: LookAlikes?,
+  pattern: [Slot],
+  limit: Int,
+) -> List<List<Int>> {
+  require pattern.size == scheme.length, limit >= 1
+  claim are_all_different(result)
+  claim every code in result { is_reading_of_pattern(scheme, none, forgiven, pattern, code) }
   claim every code: List<Int> {
-    if result.size < enough
-        and solves_pattern_if_misread(scheme, look_alikes, pattern, code)
-        and may_be_printed(printed, code) {
+    if result.size < limit and is_reading_of_pattern(scheme, none, forgiven, pattern, code) {
       result.has(code)
     }
   }
 
-  record = printed else return solutions_if_misread(scheme, look_alikes, pattern, enough)
-  printed_where(
-    record,
-    code => scheme.accepts(code) and pattern_allows_if_misread(look_alikes, pattern, code),
-  )
+  as_typed = solutions(scheme, pattern, limit)
+  look_alikes = forgiven else return as_typed
+
+  // A ? can make up for a misread character, so with one, a fit as typed says little.
+  if not as_typed.is_empty() and not pattern.has(:unknown) { return as_typed }
+
+  first_of_both(as_typed, solutions_if_misread(scheme, look_alikes, pattern, limit), limit)
+}
+
+// Returns the valid codes that could be misread as the pattern, in the alphabet's order, stopping
+// at `limit`.
+fn solutions_if_misread(
+  scheme: Scheme,
+  look_alikes: LookAlikes,
+  pattern: [Slot],
+  limit: Int,
+) -> List<List<Int>> {
+  require pattern.size == scheme.length, limit >= 1
+  claim result.size <= limit, are_all_different(result)
+  claim every code in result {
+    solves_pattern_if_misread(scheme, look_alikes, pattern, code)
+  }
+
+  claim if result.size < limit {
+    every code: List<Int> {
+      if solves_pattern_if_misread(scheme, look_alikes, pattern, code) { result.has(code) }
+    }
+  }
+
+  var found = List<List<Int>>()
+  for at in 0..pattern.size {
+    invariant every code in found {
+      scheme.is_valid(code)
+        and any done in 0..at { differs_by_look_alike_at(look_alikes, pattern, code, done) }
+    }
+
+    invariant if found.size < limit {
+      every code: List<Int>, done: Int {
+        if done < at
+            and scheme.is_valid(code)
+            and differs_by_look_alike_at(look_alikes, pattern, code, done) {
+          found.has(code)
+        }
+      }
+    }
+
+    // A later position may give codes that come earlier, so every position is tried.
+    found =
+      first_of_both(found, solutions_if_misread_at(scheme, look_alikes, pattern, at, limit), limit)
+  }
+
+  found
+}
+
+fn solutions_if_misread_at(
+  scheme: Scheme,
+  look_alikes: LookAlikes,
+  pattern: [Slot],
+  at: Size,
+  limit: Int,
+) -> List<List<Int>> {
+  require at < pattern.size == scheme.length, limit >= 1
+  claim are_all_different(result)
+  claim every code in result {
+    scheme.is_valid(code) and differs_by_look_alike_at(look_alikes, pattern, code, at)
+  }
+
+  claim if result.size < limit {
+    every code: List<Int> {
+      if scheme.is_valid(code) and differs_by_look_alike_at(look_alikes, pattern, code, at) {
+        result.has(code)
+      }
+    }
+  }
+
+  :known(seen) = pattern[at] else return []
+  others = look_alikes.mistaken_for(seen)
+  if others.is_empty() { return [] }
+
+  var changed = copy pattern
+  changed[at] = :one_of(others)
+  solutions(scheme, changed, limit)
 }

@@ -2,6 +2,7 @@
 // codes that show a weakness all come down to this.
 part proofs/search
 
+import ./code_lists { are_all_different }
 import ./divisors { divide_suffixes, suffix_divisors }
 import ./proofs/multiples
 import ./scheme { Check, Scheme, weighted_sum }
@@ -30,12 +31,6 @@ pub spec fn solves_pattern(scheme: Scheme, pattern: [Slot], code: [Int]) -> Bool
   scheme.is_valid(code)
     and code.size == pattern.size
     and every at, value in code { pattern[at].allows(value) }
-}
-
-pub spec fn are_all_different(codes: [List<Int>]) -> Bool {
-  every later in 0..codes.size {
-    every earlier in 0..later { codes[earlier] != codes[later] }
-  }
 }
 
 // Returns the valid codes that fit the pattern, in the alphabet's order, stopping at `limit`.
