@@ -1,24 +1,20 @@
-// The command line. This is the only module that reads or writes anything.
+// The command line. This is the only module that reads or writes files.
 import cli
 import io
-import system
 import ./alphabet { Alphabet }
 import ./audit { is_caught, weaknesses }
+import ./code_error { CodeError, require_length }
 import ./completion { can_complete_every_body, completes, is_body }
 import ./concerns { Concerns }
+import ./console { Answer, Limit, Refusal, printable, stdout_lines, warn }
 import ./design { Brief, CheckCount, Length }
 import ./draw { Count, is_run }
 import ./mistakes { Kind, LookAlikes }
-import ./pattern { is_mostly_smudged, is_reading_of_pattern, parse_pattern }
 import ./printed { CodeSet, may_be_printed }
-import ./repair
+import ./repair_command { repair_code }
 import ./report
 import ./scheme { Modulus, Scheme }
 import ./scheme_file { SchemeFile }
-import ./search { Slot, solves_pattern }
-import ./typed_text {
-  fits_text, fits_text_or_misread, has_unknown, is_reading_of_text, is_well_formed, legible_count,
-}
 
 // Designs check characters for printed codes, and works out which typing mistakes they catch.
 type Command =
@@ -70,9 +66,6 @@ data RepairOptions {
 
 const default_limit = 20
 
-// The searches ask for one more than this, which has to fit.
-type Limit = Int where 1 <= it < Int.max_value()
-
 Command is cli.Cli
 
 DesignOptions is cli.Cli {
@@ -89,40 +82,10 @@ DrawOptions is cli.Cli { printed as "--printed FILE" }
 CheckOptions is cli.Cli { printed as "--printed FILE" }
 RepairOptions is cli.Cli { printed as "--printed FILE" }
 
-// Each command answers a question, and the exit code gives the answer.
-table Answer | exit_code: u8 {
-  yes        | 0
-  no         | 1
-}
-
 // The exit code gives the answer, unless the output was lost.
 spec fn exits_with(is_yes: Bool, exit_code: u8) -> Bool {
   exit_code == if Stdout.flush returned :failed(_) { 2 } else if is_yes { 0 } else { 1 }
 }
-
-// The command couldn't answer, because of something that it was given.
-data Refusal { message: Text }
-
-type CodeError =
-  | wrong_length(actual: Int, expected: Int)
-  | fails_check
-  | never_printed
-  | no_completion
-
-CodeError is Shown {
-  fn text(self) -> Text {
-    match self {
-      :wrong_length(actual, expected) =>
-        "it has {actual.with_noun("character", "characters")} instead of {expected}"
-      :fails_check => "it fails the check"
-      :never_printed => "it was never printed"
-      :no_completion => "no check characters fit it"
-    }
-  }
-}
-
-// What a function has written to standard output, for its claims.
-spec fn stdout_lines() -> [Text] { Console.print.calls.map(call => call.args.t) }
 
 fn main() -> u8 {
   // A scheme or a run is never overwritten or removed.
@@ -465,163 +428,6 @@ fn read_valid_code(scheme: Scheme, typed: Str) -> List<Int> {
   code
 }
 
-const more_readings = "Not repaired: more readings fit than these. Raise --limit to see them."
-
-fn repair_code(
-  scheme: Scheme,
-  printed: CodeSet?,
-  forgiven: LookAlikes?,
-  typed: Str,
-  limit: Limit,
-) -> Answer {
-  // Unless too little of a printed code is legible, it's repaired when exactly one reading fits,
-  // and only then.
-  claim if succeeds and (printed is none or 2 * legible_count(scheme, typed) >= scheme.length) {
-    (result == :yes) == any only: List<Int> {
-      every code: List<Int> {
-        is_reading_of_text(scheme, printed, forgiven, typed, code) == (code == only)
-      }
-    }
-  }
-
-  // The repair is that reading.
-  claim every code: List<Int> {
-    if succeeds and result == :yes and is_reading_of_text(scheme, printed, forgiven, typed, code) {
-      stdout_lines() is [line] and scheme.alphabet.spells(line, code)
-    }
-  }
-
-  // Whatever it gives is valid, may have been printed, and is at most one look-alike from what was
-  // typed.
-  claim if succeeds and result == :yes {
-    stdout_lines() is [line] and any code: List<Int> {
-      scheme.alphabet.spells(line, code)
-        and fits_text_or_misread(scheme, printed, forgiven, typed, code)
-    }
-  }
-
-  // Nobody gets a yes for a printed code without typing at least half of its characters.
-  claim if succeeds and result == :yes and printed is not none {
-    2 * legible_count(scheme, typed) >= scheme.length
-  }
-
-  // If what's legible is right, the repair is the code that's under the cap.
-  claim every code: List<Int> {
-    if succeeds and result == :yes and fits_text(scheme, printed, typed, code) {
-      stdout_lines() is [line] and scheme.alphabet.spells(line, code)
-    }
-  }
-
-  // With a ? and no record of what was printed, that's so even if a look-alike was misread.
-  claim every code: List<Int> {
-    if succeeds
-        and result == :yes
-        and printed is none
-        and has_unknown(typed.chars.remaining())
-        and fits_text_or_misread(scheme, printed, forgiven, typed, code) {
-      stdout_lines() is [line] and scheme.alphabet.spells(line, code)
-    }
-  }
-
-  // Otherwise a heading is followed by readings, and none is left out without saying so.
-  claim if succeeds and result == :no {
-    stdout_lines() is [heading, ..] and heading.starts_with("Not repaired: ")
-  }
-
-  claim if succeeds and result == :no {
-    every at in 1..stdout_lines().size {
-      any code: List<Int> {
-        is_reading_of_text(scheme, printed, forgiven, typed, code)
-          and lists(scheme, stdout_lines()[at], code)
-      }
-    }
-  }
-
-  claim every code: List<Int> {
-    if succeeds and result == :no and is_reading_of_text(scheme, printed, forgiven, typed, code) {
-      any line in stdout_lines() { line == more_readings or lists(scheme, line, code) }
-    }
-  }
-
-  // A code that's properly written, and has a reading, isn't refused.
-  claim every code: List<Int> {
-    if is_well_formed(scheme.alphabet, typed.chars.remaining())
-        and is_reading_of_text(scheme, printed, forgiven, typed, code) {
-      succeeds
-    }
-  }
-
-  pattern = read_pattern(scheme, typed) catch e {
-    fail Refusal { message: "{printable(typed)}: {e}" }
-  }
-
-  match repair.repair(scheme, printed, forgiven, pattern, limit) {
-    :repaired(code) => {
-      Console.print(scheme.alphabet.spell(code))
-      return :yes
-    }
-    :too_little_legible(code) => {
-      Console.print("Not repaired: too little is legible, though 1 printed code fits.")
-      print_readings(scheme, [code])
-    }
-    :no_reading if printed is not none => Console.print("Not repaired: no printed code fits.")
-    :no_reading => Console.print("Not repaired: no reading fits, so a character was misread.")
-    :ambiguous(readings) => {
-      // Two readings show that no code is the only one.
-      prove is_reading_of_text(scheme, printed, forgiven, typed, readings[0])
-        and is_reading_of_text(scheme, printed, forgiven, typed, readings[1])
-
-      Console.print("Not repaired: {readings.size} readings fit.")
-      print_readings(scheme, readings)
-      prove every at, code in readings { lists(scheme, stdout_lines()[at + 1], code) }
-    }
-    :too_many(readings) => {
-      Console.print(more_readings)
-      print_readings(scheme, readings)
-    }
-  }
-
-  :no
-}
-
-fn print_readings(scheme: Scheme, readings: [List<Int>]) {
-  claim stdout_lines().size == readings.size,
-    every at, code in readings { lists(scheme, stdout_lines()[at], code) }
-
-  for code in readings { Console.print("  {scheme.alphabet.spell(code)}") }
-}
-
-spec fn lists(scheme: Scheme, line: Str, code: [Int]) -> Bool {
-  line.starts_with("  ") and scheme.alphabet.spells(line[2..], code)
-}
-
-fn read_pattern(scheme: Scheme, typed: Str) -> List<Slot> {
-  claim if succeeds {
-    every code: List<Int> {
-      solves_pattern(scheme, result, code) == fits_text(scheme, none, typed, code)
-    }
-  }
-
-  claim if succeeds {
-    every printed: CodeSet?, forgiven: LookAlikes?, code: List<Int> {
-      is_reading_of_pattern(scheme, printed, forgiven, result, code)
-        == is_reading_of_text(scheme, printed, forgiven, typed, code)
-    }
-  }
-
-  claim if succeeds {
-    is_mostly_smudged(result) == (2 * legible_count(scheme, typed) < scheme.length)
-  }
-
-  pattern = parse_pattern(scheme.alphabet, typed)
-  require_length(pattern.size, scheme.length)
-  pattern
-}
-
-fn require_length(actual: Int, expected: Int) {
-  if actual != expected { fail CodeError.wrong_length(actual, expected) }
-}
-
 fn load(file: cli.File) -> SchemeFile {
   bytes = io.read(file.path()) catch e { fail Refusal { message: "{e.unquoted()}" } }
   scheme_file.decode(bytes) catch e { fail Refusal { message: "{file.text()}: {e}" } }
@@ -722,15 +528,3 @@ fn for_each_input(operands: [Text], handle: fn(Str)) {
     fail Refusal { message: "{e.unquoted()}" }
   }
 }
-
-// What customers typed mustn't be able to control the terminal or add a line.
-fn printable(typed: Str) -> Text {
-  var text = ""
-  for symbol in typed.trim().chars {
-    text.push_char(if symbol.is_unsafe_to_print() { '\u{fffd}' } else { symbol })
-  }
-
-  text
-}
-
-fn warn(message: Str) { Log.line("prizecode: {system.unquoted_line(message)}") }

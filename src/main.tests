@@ -908,6 +908,7 @@ fn with_alike_caps(scene: fn()) {
   })
 }
 
+const more_readings = "Not repaired: more readings fit than these. Raise --limit to see them."
 const no_reading = "Not repaired: no reading fits, so a character was misread.\n"
 const no_printed_code = "Not repaired: no printed code fits.\n"
 

@@ -1,11 +1,15 @@
 // Reads a damaged code as a pattern, which has a slot for each character, and says which codes
 // are its readings.
 import ./alphabet { Alphabet, is_separator }
+import ./code_error { require_length }
 import ./mistakes { LookAlikes }
 import ./printed { CodeSet, may_be_printed }
 import ./scheme { Scheme }
 import ./search { Slot, solves_pattern }
-import ./typed_text { has_unknown, is_legible, is_well_formed, text_allows }
+import ./typed_text {
+  fits_text, has_unknown, is_legible, is_reading_of_text, is_well_formed, legible_count,
+  text_allows,
+}
 
 // As `fits_text`, for the pattern that was read.
 pub spec fn fits_pattern(scheme: Scheme, printed: CodeSet?, pattern: [Slot], code: [Int]) -> Bool {
@@ -68,8 +72,32 @@ pub BadBrackets is Shown {
   }
 }
 
+// Reads a damaged code of this scheme. The pattern has the same readings as the text.
+pub fn read_pattern(scheme: Scheme, typed: Str) -> List<Slot> {
+  claim if succeeds {
+    every code: List<Int> {
+      solves_pattern(scheme, result, code) == fits_text(scheme, none, typed, code)
+    }
+  }
+
+  claim if succeeds {
+    every printed: CodeSet?, forgiven: LookAlikes?, code: List<Int> {
+      is_reading_of_pattern(scheme, printed, forgiven, result, code)
+        == is_reading_of_text(scheme, printed, forgiven, typed, code)
+    }
+  }
+
+  claim if succeeds {
+    is_mostly_smudged(result) == (2 * legible_count(scheme, typed) < scheme.length)
+  }
+
+  pattern = parse_pattern(scheme.alphabet, typed)
+  require_length(pattern.size, scheme.length)
+  pattern
+}
+
 // Reads a damaged code, in which ? is any character and [8B] is either 8 or B.
-pub fn parse_pattern(alphabet: Alphabet, typed: Str) -> List<Slot> {
+fn parse_pattern(alphabet: Alphabet, typed: Str) -> List<Slot> {
   claim succeeds == is_well_formed(alphabet, typed.chars.remaining())
   claim if succeeds {
     every code: List<Int> {

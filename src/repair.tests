@@ -1,4 +1,4 @@
-import ./pattern { parse_pattern }
+import ./pattern { read_pattern }
 import ./samples { Digit, Sample, SampleGroup, Stroke, valid_codes }
 
 test "smudging a valid code never repairs it to another" (
@@ -36,7 +36,7 @@ test "the codes that could be misread are those that trying every code finds" (
   scheme = sample.scheme()
   valid = valid_codes(scheme)
   smudged = sample.smudge(valid[Int(pick) % valid.size], strokes)
-  pattern = parse_pattern(scheme.alphabet, smudged.typed)
+  pattern = read_pattern(scheme, smudged.typed)
   look_alikes = LookAlikes { groups: sample.groups(sample_groups) }
 
   expected = valid.filter(code => smudged.is_misread(look_alikes.groups, code))
