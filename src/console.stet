@@ -1,4 +1,5 @@
-// How a command answers: what it writes to the terminal, and its exit code.
+// What the commands share: standard input and output, and the answers behind the exit codes.
+import io
 import system
 
 // Each command answers a question, and the exit code gives the answer.
@@ -16,6 +17,19 @@ pub type Limit = Int where 1 <= it < Int.max_value()
 
 // What a function has written to standard output, for its claims.
 pub spec fn stdout_lines() -> [Text] { Console.print.calls.map(call => call.args.t) }
+
+// Handles each operand, or if there are none, each line of standard input that isn't blank.
+pub fn for_each_input(operands: [Text], handle: fn(Str)) {
+  for operand in operands { handle(operand) }
+  if not operands.is_empty() { return }
+
+  io.each_stdin_line(line => {
+    text = line.utf8_lossy()
+    if not text.is_blank() { handle(text) }
+  }) catch e {
+    fail Refusal { message: "{e.unquoted()}" }
+  }
+}
 
 // What customers typed mustn't be able to control the terminal or add a line.
 pub fn printable(typed: Str) -> Text {

@@ -2,19 +2,19 @@
 import cli
 import io
 import ./alphabet { Alphabet }
-import ./audit { is_caught, weaknesses }
-import ./code_error { CodeError, require_length }
-import ./completion { can_complete_every_body, completes, is_body }
+import ./audit { is_caught }
+import ./check_command { check_codes, read_valid_code }
+import ./complete_command { complete_codes }
 import ./concerns { Concerns }
-import ./console { Answer, Limit, Refusal, printable, stdout_lines, warn }
+import ./console { Answer, Limit, Refusal, printable, warn }
 import ./design { Brief, CheckCount, Length }
 import ./draw { Count, is_run }
-import ./mistakes { Kind, LookAlikes }
-import ./printed { CodeSet, may_be_printed }
+import ./printed { CodeSet }
 import ./repair_command { repair_code }
 import ./report
 import ./scheme { Modulus, Scheme }
 import ./scheme_file { SchemeFile }
+import ./verdicts { catches_all, print_verdicts, with_missed_single }
 
 // Designs check characters for printed codes, and works out which typing mistakes they catch.
 type Command =
@@ -202,22 +202,6 @@ fn design_scheme(file: cli.File, options: DesignOptions) -> Answer {
   print_verdicts(scheme, with_missed_single(scheme, brief.concerns), options.limit)
 }
 
-// The designer has to hear that one wrong character can pass, even without having asked.
-fn with_missed_single(scheme: Scheme, take concerns: Concerns) -> Concerns {
-  claim result.look_alikes == old concerns.look_alikes
-  claim if (old concerns.kinds).has(:single) or is_caught(scheme, result.look_alikes, :single) {
-    result.kinds == old concerns.kinds
-  } else {
-    result.kinds == old concerns.kinds + [Kind.single]
-  }
-
-  if not weaknesses(scheme, concerns.look_alikes, :single, 1).is_empty() {
-    concerns.kinds.push_unique(:single)
-  }
-
-  concerns
-}
-
 fn read_brief(options: DesignOptions) -> Brief {
   alphabet = Alphabet.parse(options.alphabet)
   names = join_lists(options.mistakes) else []
@@ -241,82 +225,10 @@ fn audit_scheme(file: SchemeFile, options: AuditOptions) -> Answer {
   print_verdicts(file.scheme, concerns, options.limit)
 }
 
-fn print_verdicts(scheme: Scheme, concerns: Concerns, limit: Limit) -> Answer {
-  claim (result == :yes) == catches_all(scheme, concerns)
-
-  // Each kind gets its own true verdict, in order.
-  claim stdout_lines().size == concerns.kinds.size,
-    every at, kind in concerns.kinds {
-      report.tells_truth(scheme, concerns.look_alikes, kind, stdout_lines()[at])
-    }
-
-  var answer = Answer.yes
-  for kind in concerns.kinds {
-    verdict = report.verdict(scheme, concerns.look_alikes, kind, limit)
-    if not verdict.is_caught { answer = :no }
-    Console.print(verdict.text)
-  }
-
-  answer
-}
-
-spec fn catches_all(scheme: Scheme, concerns: Concerns) -> Bool {
-  every kind in concerns.kinds { is_caught(scheme, concerns.look_alikes, kind) }
-}
-
 // Returns the items from every use of an option, or none if it wasn't used.
 fn join_lists(lists: [Text]) -> List<Text>? {
   if lists.is_empty() { return none }
   lists.flat_map(list => list.split(',').map(item => "{item.trim()}"))
-}
-
-fn complete_codes(scheme: Scheme, operands: [Text]) -> Answer {
-  claim if succeeds { (result == :no) == (print_completion returned :no) }
-
-  var answer = Answer.yes
-  for_each_input(operands, typed => {
-    if print_completion(scheme, typed) == :no { answer = :no }
-  })
-
-  answer
-}
-
-// Only finished codes go to standard output, so that it can go straight to the printer.
-fn print_completion(scheme: Scheme, typed: Str) -> Answer {
-  // What's printed is a valid code, and begins with the body that was typed.
-  claim if result == :yes {
-    stdout_lines() is [line] and any code: List<Int> {
-      completes(scheme, typed, code) and scheme.alphabet.spells(line, code)
-    }
-  }
-
-  // A body is skipped only if no valid code begins with it.
-  claim if result == :no {
-    stdout_lines().is_empty() and every code: List<Int> { not completes(scheme, typed, code) }
-  }
-
-  // Where design promised that every body can be completed, none is skipped.
-  claim every body: List<Int> {
-    if can_complete_every_body(scheme)
-        and is_body(scheme, body)
-        and scheme.alphabet.reads_as(typed, body) {
-      result == :yes
-    }
-  }
-
-  code = complete_code(scheme, typed) catch e {
-    warn("skipped {printable(typed)}: {e}")
-    return :no
-  }
-
-  Console.print(scheme.alphabet.spell(code))
-  :yes
-}
-
-fn complete_code(scheme: Scheme, typed: Str) -> List<Int> {
-  body = scheme.alphabet.read(typed)
-  require_length(body.size, scheme.body_length())
-  completion.complete(scheme, body) else fail CodeError.no_completion
 }
 
 fn draw_run(scheme: Scheme, printed: CodeSet, count: Count, file: cli.File) -> Answer {
@@ -376,56 +288,6 @@ fn refuse_stray_files(scheme: Scheme, operands: [cli.Setting]) {
 fn names_file(operand: cli.Setting) -> Bool {
   stat = io.stat("{operand.setting()}") catch _ { return false }
   stat is some(found) and found.kind is not :folder
-}
-
-fn check_codes(scheme: Scheme, printed: CodeSet?, operands: [Text]) -> Answer {
-  claim if succeeds { (result == :no) == (print_validity returned :no) }
-
-  // A script may pay a prize for a yes, so there has to be a valid code behind it.
-  claim if succeeds and result == :yes { print_validity returned :yes }
-
-  var answer = Answer.yes, has_checked = false
-  for_each_input(operands, typed => {
-    if print_validity(scheme, printed, typed) == :no { answer = :no }
-    has_checked = true
-  })
-
-  if not has_checked { fail Refusal { message: "there's no code to check" } }
-  answer
-}
-
-fn print_validity(scheme: Scheme, printed: CodeSet?, typed: Str) -> Answer {
-  claim (result == :yes) == any code: List<Int> {
-    scheme.is_valid(code)
-      and scheme.alphabet.reads_as(typed, code)
-      and may_be_printed(printed, code)
-  }
-
-  claim stdout_lines() is [line] and line.ends_with(": valid") == (result == :yes)
-
-  check_code(scheme, printed, typed) catch e {
-    Console.print("{printable(typed)}: invalid, {e}")
-    return :no
-  }
-
-  Console.print("{printable(typed)}: valid")
-  :yes
-}
-
-fn check_code(scheme: Scheme, printed: CodeSet?, typed: Str) {
-  code = read_valid_code(scheme, typed)
-  if printed is some(record) and not record.has(code) { fail CodeError.never_printed }
-}
-
-fn read_valid_code(scheme: Scheme, typed: Str) -> List<Int> {
-  claim if succeeds {
-    scheme.is_valid(result) and scheme.alphabet.reads_as(typed, result)
-  }
-
-  code = scheme.alphabet.read(typed)
-  require_length(code.size, scheme.length)
-  if not scheme.accepts(code) { fail CodeError.fails_check }
-  code
 }
 
 fn load(file: cli.File) -> SchemeFile {
@@ -514,17 +376,4 @@ spec fn has_lines(alphabet: Alphabet, text: Str, drawn: [List<Int>]) -> Bool {
 fn cannot_save(problem: io.Error, why_keep: Str) -> Refusal {
   advice = if problem.reason is :exists { ". {why_keep}, so choose another name" } else { "" }
   Refusal { message: "{problem.unquoted()}{advice}" }
-}
-
-// Handles each operand, or if there are none, each line of standard input that isn't blank.
-fn for_each_input(operands: [Text], handle: fn(Str)) {
-  for operand in operands { handle(operand) }
-  if not operands.is_empty() { return }
-
-  io.each_stdin_line(line => {
-    text = line.utf8_lossy()
-    if not text.is_blank() { handle(text) }
-  }) catch e {
-    fail Refusal { message: "{e.unquoted()}" }
-  }
 }
