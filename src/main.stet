@@ -101,6 +101,7 @@ fn main() -> u8 {
     result != 0 or is_caught(saved.scheme, saved.concerns.look_alikes, :single)
   }
 
+  // The other commands exit with their answers.
   claim every repair_code(_, _, _, _, _) returned given { exits_with(given == :yes, result) }
   claim every complete_codes(_, _) returned given { exits_with(given == :yes, result) }
   claim every draw_run(_, _, _, _) returned given { exits_with(given == :yes, result) }
@@ -137,6 +138,10 @@ fn run(command: Command) -> Answer {
     last load_printed returned loaded and identical(loaded, printed)
   }
 
+  claim before draw_run(_, printed, _, _) {
+    last load_printed returned loaded and if loaded is some(record) { identical(record, printed) }
+  }
+
   // Look-alikes are forgiven exactly with --misread, and they're those in the scheme's file.
   claim before repair_code(_, _, forgiven, _, _) {
     command is :repair(_, _, options) and (forgiven is not none) == options.misread
@@ -147,10 +152,6 @@ fn run(command: Command) -> Answer {
       and if forgiven is some(look_alikes) {
         look_alikes == loaded.concerns.look_alikes and not look_alikes.groups.is_empty()
       }
-  }
-
-  claim before draw_run(_, printed, _, _) {
-    last load_printed returned loaded and if loaded is some(record) { identical(record, printed) }
   }
 
   match command {
@@ -262,6 +263,7 @@ fn draw_run(scheme: Scheme, printed: CodeSet, count: Count, file: cli.File) -> A
 }
 
 // Leaves out those of a command's last operands that follow --, which a customer may have typed.
+// `cli.read` drops the -- and doesn't say where it stood, so this looks at the arguments again.
 fn before_dashes(operands: [cli.Setting]) -> [cli.Setting] {
   args = Env.args()
   dashes = args.find_where(arg => arg == "--") else return operands

@@ -7,7 +7,7 @@ import ./printed { CodeSet, may_be_printed }
 import ./scheme { Scheme }
 import ./search { Slot, solves_pattern }
 import ./typed_text {
-  fits_text, has_unknown, is_legible, is_reading_of_text, is_well_formed, legible_count,
+  fits_text, has_unknown, is_half_legible, is_legible, is_reading_of_text, is_well_formed,
   text_allows,
 }
 
@@ -88,7 +88,7 @@ pub fn read_pattern(scheme: Scheme, typed: Str) -> List<Slot> {
   }
 
   claim if succeeds {
-    is_mostly_smudged(result) == (2 * legible_count(scheme, typed) < scheme.length)
+    is_mostly_smudged(result) == not is_half_legible(scheme, typed)
   }
 
   pattern = parse_pattern(scheme.alphabet, typed)

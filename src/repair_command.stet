@@ -6,7 +6,7 @@ import ./printed { CodeSet }
 import ./repair { repair }
 import ./scheme { Scheme }
 import ./typed_text {
-  fits_text, fits_text_or_misread, has_unknown, is_reading_of_text, is_well_formed, legible_count,
+  fits_text, fits_text_or_misread, has_unknown, is_half_legible, is_reading_of_text, is_well_formed,
 }
 
 const more_readings = "Not repaired: more readings fit than these. Raise --limit to see them."
@@ -18,9 +18,19 @@ pub fn repair_code(
   typed: Str,
   limit: Limit,
 ) -> Answer {
+  // 1. Which answer it gives.
+
+  // It answers for any code that's properly written and has a reading.
+  claim every code: List<Int> {
+    if is_well_formed(scheme.alphabet, typed.chars.remaining())
+        and is_reading_of_text(scheme, printed, forgiven, typed, code) {
+      succeeds
+    }
+  }
+
   // Unless too little of a printed code is legible, it's repaired when exactly one reading fits,
   // and only then.
-  claim if succeeds and (printed is none or 2 * legible_count(scheme, typed) >= scheme.length) {
+  claim if succeeds and (printed is none or is_half_legible(scheme, typed)) {
     (result == :yes) == any only: List<Int> {
       every code: List<Int> {
         is_reading_of_text(scheme, printed, forgiven, typed, code) == (code == only)
@@ -28,7 +38,12 @@ pub fn repair_code(
     }
   }
 
-  // The repair is that reading.
+  // Nobody gets a yes for a printed code without typing at least half of its characters.
+  claim if succeeds and result == :yes and printed is not none { is_half_legible(scheme, typed) }
+
+  // 2. What a yes shows.
+
+  // The repair is the one reading.
   claim every code: List<Int> {
     if succeeds and result == :yes and is_reading_of_text(scheme, printed, forgiven, typed, code) {
       stdout_lines() is [line] and scheme.alphabet.spells(line, code)
@@ -42,11 +57,6 @@ pub fn repair_code(
       scheme.alphabet.spells(line, code)
         and fits_text_or_misread(scheme, printed, forgiven, typed, code)
     }
-  }
-
-  // Nobody gets a yes for a printed code without typing at least half of its characters.
-  claim if succeeds and result == :yes and printed is not none {
-    2 * legible_count(scheme, typed) >= scheme.length
   }
 
   // If what's legible is right, the repair is the code that's under the cap.
@@ -67,11 +77,14 @@ pub fn repair_code(
     }
   }
 
-  // Otherwise a heading is followed by readings, and none is left out without saying so.
+  // 3. What a no shows.
+
+  // It begins with a heading.
   claim if succeeds and result == :no {
     stdout_lines() is [heading, ..] and heading.starts_with("Not repaired: ")
   }
 
+  // Only readings follow it.
   claim if succeeds and result == :no {
     every at in 1..stdout_lines().size {
       any code: List<Int> {
@@ -81,17 +94,10 @@ pub fn repair_code(
     }
   }
 
+  // None is left out without saying so.
   claim every code: List<Int> {
     if succeeds and result == :no and is_reading_of_text(scheme, printed, forgiven, typed, code) {
       any line in stdout_lines() { line == more_readings or lists(scheme, line, code) }
-    }
-  }
-
-  // A code that's properly written, and has a reading, isn't refused.
-  claim every code: List<Int> {
-    if is_well_formed(scheme.alphabet, typed.chars.remaining())
-        and is_reading_of_text(scheme, printed, forgiven, typed, code) {
-      succeeds
     }
   }
 

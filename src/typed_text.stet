@@ -36,8 +36,10 @@ pub spec fn is_legible(typed: [Char], at: Int) -> Bool {
   at != 0 and is_legible(typed[close + 1..], at - 1)
 }
 
-pub spec fn legible_count(scheme: Scheme, typed: Str) -> Int {
-  range_list(0, scheme.length).count(at => is_legible(typed.chars.remaining(), at))
+// At least half of the code's characters were typed plainly.
+pub spec fn is_half_legible(scheme: Scheme, typed: Str) -> Bool {
+  legible = range_list(0, scheme.length).count(at => is_legible(typed.chars.remaining(), at))
+  2 * legible >= scheme.length
 }
 
 // Whether one of the code's characters was typed as a ?.
