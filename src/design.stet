@@ -37,12 +37,13 @@ pub fn design(brief: Brief) -> Scheme {
   }
 
   kinds = brief.concerns.kinds
-  var best = search(brief), caught = List<Kind>()
+  var best = best_attempt(brief), caught = List<Kind>()
   for rank, kind in kinds {
     // The search may have given this kind up for fewer weaknesses of one that it still misses.
     wanted = caught + [kind]
     if best.misses[rank] and wanted != kinds {
-      retry = search(Brief { ..brief, concerns: Concerns { ..brief.concerns, kinds: wanted } })
+      retry =
+        best_attempt(Brief { ..brief, concerns: Concerns { ..brief.concerns, kinds: wanted } })
       if not retry.misses.has(true) { best = brief.judge(retry.scheme) }
     }
 
@@ -64,7 +65,7 @@ fn Brief.judge(self, take scheme: Scheme) -> Attempt {
 }
 
 // Tries each number of checks and each modulus, until one catches every kind.
-fn search(brief: Brief) -> Attempt {
+fn best_attempt(brief: Brief) -> Attempt {
   claim result.scheme.alphabet == brief.alphabet, result.scheme.length == brief.length
   claim if brief.modulus is some(modulus) and modulus <= brief.alphabet.size() {
     has_full_check_characters(result.scheme)
@@ -109,79 +110,100 @@ fn has_fair_share(scheme: Scheme, modulus: Modulus) -> Bool {
 // A position's weight in each check. With only one check, the second is 0.
 data Column { first: Weight, second: Weight }
 
-// `far_costs` has, for each kind whose characters may be any distance apart, what this column would
-// cost beside all of those that have been chosen.
-data Candidate { column: Column, far_costs: List<Int> }
-
 // Small weights tend to catch more. But their sums may seldom reach a large modulus, which would
 // leave hardly any valid codes.
 fn propose(brief: Brief, check_count: CheckCount, modulus: Modulus) -> Scheme {
   claim result.alphabet == brief.alphabet, result.length == brief.length
   claim if modulus <= brief.alphabet.size() { has_full_check_characters(result) }
 
-  scheme = choose_columns(brief, check_count, modulus, small_columns(check_count, modulus))
+  small = choose_body(brief, check_count, modulus, small_columns(check_count, modulus))
+  scheme = build_scheme(brief, check_count, modulus, small)
   if modulus < 2 * brief.alphabet.size() or has_fair_share(scheme, modulus) { return scheme }
 
-  choose_columns(brief, check_count, modulus, scattered_columns(check_count, modulus))
+  scattered = choose_body(brief, check_count, modulus, scattered_columns(check_count, modulus))
+  build_scheme(brief, check_count, modulus, scattered)
 }
 
-// Chooses one of `columns` for each position, from right to left.
-fn choose_columns(
+// Each check character has weight 1 in its own check and 0 in the other, so that they can make up
+// as many different remainders as possible.
+fn check_columns(check_count: CheckCount) -> List<Column> {
+  (first, second) = (Column { first: 1, second: 0 }, Column { first: 0, second: 1 })
+  if check_count == 1 { [first] } else { [first, second] }
+}
+
+fn build_scheme(brief: Brief, check_count: CheckCount, modulus: Modulus, body: [Column]) -> Scheme {
+  require body.size == brief.length - check_count
+  claim result.alphabet == brief.alphabet, result.length == brief.length
+  claim if modulus <= brief.alphabet.size() { has_full_check_characters(result) }
+
+  columns = body + check_columns(check_count)
+  var checks: List<Check> = [Check { modulus, weights: columns.map(column => column.first) }]
+  if check_count == 2 {
+    checks.push(Check { modulus, weights: columns.map(column => column.second) })
+  }
+
+  Scheme { alphabet: brief.alphabet, length: brief.length, checks }
+}
+
+// Chooses one of `columns` for each position of the body, from the check characters leftward.
+fn choose_body(
   brief: Brief,
   check_count: CheckCount,
   modulus: Modulus,
   columns: [Column],
-) -> Scheme {
-  claim result.alphabet == brief.alphabet, result.length == brief.length
-  claim if modulus <= brief.alphabet.size() { has_full_check_characters(result) }
+) -> List<Column> {
+  var chooser = Chooser(brief, modulus, columns)
+  for column in reverse check_columns(check_count) { chooser.place(column) }
+  for _ in check_count..brief.length { chooser.place(chooser.cheapest()) }
 
-  // Ties go to the column that makes one smudge solvable, then two, and then to the one that
-  // catches the kinds that nobody asked for.
-  var priorities = copy brief.concerns.kinds
-  priorities.push_unique(:single)
-  priorities.push_unique(:double)
-  for kind in Kind.all { priorities.push_unique(kind) }
+  chooser.chosen[check_count..].reversed()
+}
 
+// Ties go to the column that makes one smudge solvable, then two, and then to the one that catches
+// the kinds that nobody asked for.
+fn Brief.priorities(self) -> List<Kind> {
+  var kinds = copy @concerns.kinds
+  kinds.push_unique(:single)
+  kinds.push_unique(:double)
+  for kind in Kind.all { kinds.push_unique(kind) }
+
+  kinds
+}
+
+// A greedy choice that's under way. `chosen` runs from right to left.
+type Chooser {
+  scorer: Scorer,
+  priorities: List<Kind>,
+  candidates: List<Candidate>,
+  chosen: List<Column> = [],
+}
+
+// `far_costs` has, for each kind whose characters may be any distance apart, what this column would
+// cost beside all of those that have been chosen.
+data Candidate { column: Column, far_costs: List<Int> }
+
+fn Chooser.new(brief: Brief, modulus: Modulus, columns: [Column]) -> Chooser {
   scorer = Scorer { size: brief.alphabet.size(), modulus, look_alikes: look_alike_shifts(brief) }
-  var candidates = columns.map(column => {
-    Candidate { column, far_costs: List.filled(priorities.size, 0) }
-  })
+  priorities = brief.priorities()
+  candidates =
+    columns.map(column => Candidate { column, far_costs: List.filled(priorities.size, 0) })
+  Chooser { scorer, priorities, candidates }
+}
 
-  var chosen = List<Column>()
-  for from_end in 0..brief.length {
-    invariant if from_end >= check_count {
-      chosen[check_count - 1] == Column { first: 1, second: 0 }
-    }
+fn Chooser.cheapest(self) -> Column {
+  at = @candidates.find_min_by(candidate => @scorer.costs(@priorities, candidate, @chosen))
+  @candidates[at else panic("there's always a column to try")].column
+}
 
-    invariant if check_count == 2 and from_end >= 1 { chosen[0] == Column { first: 0, second: 1 } }
-
-    // Each check character has weight 1 in its own check and 0 in the other, so that they can make
-    // up as many different remainders as possible.
-    column = if from_end == check_count - 1 {
-      Column { first: 1, second: 0 }
-    } else if from_end == 0 {
-      Column { first: 0, second: 1 }
-    } else {
-      cheapest = candidates.find_min_by(candidate => scorer.costs(priorities, candidate, chosen))
-      candidates[cheapest else panic("there's always a column to try")].column
-    }
-
-    chosen.push(column)
-    for rank, kind in priorities {
-      if kind.gap is not none { continue }
-      for edit candidate in candidates {
-        candidate.far_costs[rank] += scorer.cost(kind, candidate.column, column)
-      }
+// Puts a column to the left of those that have been chosen, and keeps the far costs up to date.
+fn Chooser.place(edit self, column: Column) {
+  @chosen.push(column)
+  for rank, kind in @priorities {
+    if kind.gap is not none { continue }
+    for edit candidate in @candidates {
+      candidate.far_costs[rank] += @scorer.cost(kind, candidate.column, column)
     }
   }
-
-  chosen.reverse()
-  var checks: List<Check> = [Check { modulus, weights: chosen.map(column => column.first) }]
-  if check_count == 2 {
-    checks.push(Check { modulus, weights: chosen.map(column => column.second) })
-  }
-
-  Scheme { alphabet: brief.alphabet, length: brief.length, checks }
 }
 
 // This is every column, unless the modulus is so large that a sample of this size is plenty.
