@@ -1,5 +1,5 @@
 import ./alphabet { Alphabet }
-import ./samples { Sample, completed_codes, valid_codes }
+import ./samples { Sample, completed_codes, picked, valid_codes }
 import ./scheme { Check }
 
 test "a run is drawn from the codes that are left, down to the last" (
@@ -9,7 +9,7 @@ test "a run is drawn from the codes that are left, down to the last" (
 ) {
   scheme = sample.scheme()
   valid = valid_codes(scheme)
-  printed = Set.of(picks.map(pick => valid[Int(pick) % valid.size]))
+  printed = Set.of(picks.map(pick => picked(valid, pick)))
   left = Set.of(completed_codes(scheme)).difference(printed)
   expect draw(scheme, printed, left.size + 1) == :too_few(left.size)
   if left.is_empty() { return }

@@ -5,7 +5,7 @@ import server/scenarios {
 }
 import shlex
 import ./mistakes { Kind }
-import ./samples { Digit, Sample, SampleGroup, Stroke, completed_codes, valid_codes }
+import ./samples { Digit, Sample, SampleGroup, Stroke, completed_codes, picked, valid_codes }
 import ./slips { Slip, slips_among, slips_between }
 
 // The checks on books, on groceries and on Norwegian identity numbers.
@@ -131,8 +131,7 @@ test "repair prints what trying every code finds" (
   strokes: [Stroke; 5],
   fewer: Digit,
 ) with scenarios {
-  valid = valid_codes(sample.scheme())
-  smudged = sample.smudge(valid[Int(pick) % valid.size], strokes)
+  smudged = sample.smudge(pick, strokes)
   limit = fewer + 1
   listed = smudged.fitting.first_items(limit).map(code => "  {sample.spell(code)}\n").join("")
   expected = match smudged.fitting {
@@ -845,7 +844,7 @@ fn write_printed(sample: Sample, lines: [PrintedLine]) -> List<List<Int>> {
   valid = valid_codes(sample.scheme())
   var may = "", june = "\n", printed = List<List<Int>>()
   for line in lines {
-    code = valid[Int(line.pick) % valid.size]
+    code = picked(valid, line.pick)
     edit file = if line.is_in_june { june } else { may }
     file.add("{sample.type_in(code, line.is_other_case)}\n")
     printed.push(code)
@@ -864,7 +863,7 @@ test "with printed files, repair and check print what trying every code finds" (
   fewer: Digit,
 ) with scenarios {
   valid = valid_codes(sample.scheme())
-  smudged = sample.smudge(valid[Int(pick) % valid.size], strokes)
+  smudged = sample.smudge(pick, strokes)
   limit = fewer + 1
   with_tool(() => {
     write_file("sample", sample.file())
@@ -1027,7 +1026,7 @@ test "with --misread, repair prints what trying every code finds" (
 ) with scenarios {
   valid = valid_codes(sample.scheme())
   groups = sample.groups(sample_groups)
-  smudged = sample.smudge(valid[Int(pick) % valid.size], strokes)
+  smudged = sample.smudge(pick, strokes)
   limit = fewer + 1
   with_tool(() => {
     write_file("sample", with_look_alikes(sample.file(), groups.map(group => sample.spell(group))))

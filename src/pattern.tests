@@ -1,5 +1,5 @@
 import ./alphabet { Foreign }
-import ./samples { Sample, Stroke, valid_codes }
+import ./samples { Sample, Stroke }
 import ./search { solutions }
 
 test "a pattern has legible, smudged and doubtful characters" {
@@ -19,7 +19,6 @@ test "a smudged code that's typed in any way has the readings that fit it" (
   strokes: [Stroke; 5],
 ) {
   scheme = sample.scheme()
-  valid = valid_codes(scheme)
-  smudged = sample.smudge(valid[Int(pick) % valid.size], strokes)
+  smudged = sample.smudge(pick, strokes)
   expect solutions(scheme, parse_pattern(scheme.alphabet, smudged.typed), 1000) == smudged.fitting
 }

@@ -1,5 +1,5 @@
 import ./pattern { read_pattern }
-import ./samples { Digit, Sample, SampleGroup, Stroke, valid_codes }
+import ./samples { Digit, Sample, SampleGroup, Stroke, picked, valid_codes }
 
 test "smudging a valid code never repairs it to another" (
   sample: Sample,
@@ -9,7 +9,7 @@ test "smudging a valid code never repairs it to another" (
 ) {
   scheme = sample.scheme()
   valid = valid_codes(scheme)
-  printed = valid[Int(pick) % valid.size]
+  printed = picked(valid, pick)
   pattern = List.filled_by(scheme.length, at => {
     if smudges[at] { Slot.unknown } else { Slot.known(printed[at]) }
   })
@@ -35,7 +35,7 @@ test "the codes that could be misread are those that trying every code finds" (
 ) {
   scheme = sample.scheme()
   valid = valid_codes(scheme)
-  smudged = sample.smudge(valid[Int(pick) % valid.size], strokes)
+  smudged = sample.smudge(pick, strokes)
   pattern = read_pattern(scheme, smudged.typed)
   look_alikes = LookAlikes { groups: sample.groups(sample_groups) }
 

@@ -85,6 +85,9 @@ pub fn valid_codes(scheme: Scheme) -> List<List<Int>> {
   }))
 }
 
+// Lets a generated number choose any of these codes.
+pub fn picked(codes: [List<Int>], pick: u16) -> List<Int> { codes[Int(pick) % codes.size] }
+
 // Lists the first valid code of each body that has one.
 pub fn completed_codes(scheme: Scheme) -> List<List<Int>> {
   valid = valid_codes(scheme)
@@ -110,10 +113,12 @@ pub data Smudged {
   is_legible: List<Bool>,    // Whether it was typed without a ? or brackets.
 }
 
-pub fn Sample.smudge(self, printed: [Int], strokes: [Stroke]) -> Smudged {
+// Picks a valid code, and types it with these strokes.
+pub fn Sample.smudge(self, pick: u16, strokes: [Stroke]) -> Smudged {
   scheme = @scheme()
   size = scheme.alphabet.size()
   var typed = "", fitting = valid_codes(scheme)
+  printed = picked(fitting, pick)
   var all_options = List<List<Int>>(), is_legible = List<Bool>()
   for at, value in printed {
     Stroke { mark, is_other_case, gap } = strokes[at]

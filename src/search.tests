@@ -1,33 +1,23 @@
 import random
 import ./alphabet { Alphabet }
-import ./samples { Digit, Sample, valid_codes }
-
-type Mark = legible(Digit) | either(Digit, Digit) | smudged
+import ./samples { Digit, Sample, Stroke }
 
 test "the solutions are those that trying every code finds" (
   sample: Sample,
-  marks: [Mark; 5],
+  pick: u16,
+  strokes: [Stroke; 5],
   fewer: Digit,
 ) {
   scheme = sample.scheme()
-  size = scheme.alphabet.size()
-  var pattern = List<Slot>(), expected = valid_codes(scheme)
-  for at, mark in marks[..scheme.length] {
-    match mark {
-      :legible(a) => {
-        pattern.push(:known(a % size))
-        expected.retain(code => code[at] == a % size)
-      }
-      :either(a, b) => {
-        pattern.push(:one_of([a % size, b % size]))
-        expected.retain(code => code[at] == a % size or code[at] == b % size)
-      }
-      :smudged => pattern.push(:unknown)
-    }
-  }
+  smudged = sample.smudge(pick, strokes)
+  pattern = List.filled_by(scheme.length, at => match strokes[at].mark {
+    :right | :wrong(_) => Slot.known(smudged.options[at][0])
+    :doubtful(_) | :choices(_, _) => Slot.one_of(smudged.options[at])
+    :smudged => Slot.unknown
+  })
 
-  expect solutions(scheme, pattern, 1000) == expected
-  expect solutions(scheme, pattern, fewer + 1) == expected.first_items(fewer + 1)
+  expect solutions(scheme, pattern, 1000) == smudged.fitting
+  expect solutions(scheme, pattern, fewer + 1) == smudged.fitting.first_items(fewer + 1)
 }
 
 test "a long pattern with no solution is ruled out without trying every code" {
