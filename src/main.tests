@@ -1,33 +1,31 @@
-// These tests run the real main on a simulated machine.
-import json
 import server/scenarios {
   CommandResult, check_all_or_nothing, check_concurrent, read_file, run_command, write_file,
 }
 import shlex
+import ./fixtures {
+  PrintedLine, caps, ean, isbn, no, norway, refused, verdict_lines, with_look_alikes, write_printed,
+  yes,
+}
 import ./mistakes { Kind }
-import ./samples { Digit, Sample, SampleGroup, Stroke, completed_codes, picked, valid_codes }
+import ./samples { Digit, Sample, SampleGroup, Stroke, completed_codes, valid_codes }
 import ./slips { Slip, slips_among, slips_between }
 
-// The checks on books, on groceries and on Norwegian identity numbers.
-const isbn = `{"alphabet": "0-9", "checks": [{"modulus": 11, "weights": [10,9,8,7,6,5,4,3,2,1]}]}`
-const ean = `{"alphabet": "0-9", "checks": [{"modulus": 10, "weights": [3,1,3,1,3,1,3,1]}]}`
-const norway = `
-  {"alphabet": "0-9", "checks": [
-    {"modulus": 11, "weights": [3,7,6,1,8,9,4,5,2,1,0]},
-    {"modulus": 11, "weights": [5,4,3,2,7,6,5,4,3,2,1]}]}
-  `
-
-fn with_tool(scene: fn()) {
+// Runs the real main on a simulated machine that has the schemes isbn, ean and norway.
+pub fn with_tool(scene: fn()) {
   files = [("isbn", isbn), ("ean", ean), ("norway", norway)]
   scenarios.run(main, autostart: false, files: files.map(x => (x.0, x.1.bytes)), scene)
 }
 
-fn yes(stdout: Str) -> CommandResult { CommandResult { stdout } }
-
-fn no(stdout: Str) -> CommandResult { CommandResult { exit_code: 1, stdout } }
-
-fn refused(message: Str) -> CommandResult {
-  CommandResult { exit_code: 2, stderr: "prizecode: {message}\n" }
+// Adds the scheme caps, the same with README.md's look-alikes as alike, and three printed files.
+pub fn with_caps(scene: fn()) {
+  with_tool(() => {
+    write_file("caps", caps)
+    write_file("alike", with_look_alikes(caps, ["0OQ", "1I", "8B"]))
+    write_file("may", "Z9Z8Y7X6W1\nSUMMER027S\nK7Q2M9XB4G\n")
+    write_file("june", "4HT5N2P8DJ\nk7q2m-9xb4g\n")
+    write_file("empty", "")
+    scene()
+  })
 }
 
 test "check knows real codes" with scenarios {
@@ -365,10 +363,6 @@ test "look-alikes that audit is given are examined after the kinds that it's giv
   })
 }
 
-fn verdict_lines(result: CommandResult) -> List<Text> {
-  result.stdout.lines().filter(line => line.ends_with("caught")).map(line => "{line}")
-}
-
 test "audit examines the scheme's own mistakes, unless it's given others" with scenarios {
   with_tool(() => {
     write_file("own", isbn.replace(`"checks"`, `"mistakes": ["twin", "jump-swap"], "checks"`))
@@ -691,19 +685,6 @@ test "whatever fails, a scheme is saved whole or not at all" with scenarios {
   ]))
 }
 
-const caps =
-  `{"alphabet": "0-9A-Z", "checks": [{"modulus": 37, "weights": [10,9,8,7,6,5,4,3,2,1]}]}`
-
-fn with_caps(scene: fn()) {
-  with_tool(() => {
-    write_file("caps", caps)
-    write_file("may", "Z9Z8Y7X6W1\nSUMMER027S\nK7Q2M9XB4G\n")
-    write_file("june", "4HT5N2P8DJ\nk7q2m-9xb4g\n")
-    write_file("empty", "")
-    scene()
-  })
-}
-
 test "check accepts only printed codes, and gives its other reasons first" with scenarios {
   input = "summer-027s\n0000000000\nSUMMRE027S\nAB\n4HT5N2P8DJ\n"
   with_caps(() => {
@@ -836,25 +817,6 @@ test "repair counts only printed codes as readings" with scenarios {
   })
 }
 
-// A line of a printed file: which valid code it has, in which case, and in which of two files.
-data PrintedLine { pick: u16, is_other_case: Bool, is_in_june: Bool }
-
-// Writes the files may and june, and returns their codes.
-fn write_printed(sample: Sample, lines: [PrintedLine]) -> List<List<Int>> {
-  valid = valid_codes(sample.scheme())
-  var may = "", june = "\n", printed = List<List<Int>>()
-  for line in lines {
-    code = picked(valid, line.pick)
-    edit file = if line.is_in_june { june } else { may }
-    file.add("{sample.type_in(code, line.is_other_case)}\n")
-    printed.push(code)
-  }
-
-  write_file("may", may)
-  write_file("june", june)
-  printed
-}
-
 test "with printed files, repair and check print what trying every code finds" (
   sample: Sample,
   lines: List<PrintedLine>,
@@ -896,23 +858,12 @@ test "with printed files, repair and check print what trying every code finds" (
   })
 }
 
-fn with_look_alikes(file: Str, groups: [Text]) -> Text {
-  file.replace(`"checks"`, `"look_alikes": ` + json.encode(groups) + `, "checks"`)
-}
-
-fn with_alike_caps(scene: fn()) {
-  with_caps(() => {
-    write_file("alike", with_look_alikes(caps, ["0OQ", "1I", "8B"]))
-    scene()
-  })
-}
-
 const more_readings = "Not repaired: more readings fit than these. Raise --limit to see them."
 const no_reading = "Not repaired: no reading fits, so a character was misread.\n"
 const no_printed_code = "Not repaired: no printed code fits.\n"
 
 test "--misread puts a look-alike in place of one character" with scenarios {
-  with_alike_caps(() => {
+  with_caps(() => {
     expect run_command("repair alike SUMMERO27S --misread") == yes("SUMMER027S\n")
     expect run_command("repair alike K7Q2M9XB4G --misread") == yes("K7Q2M9XB4G\n")
 
@@ -925,7 +876,7 @@ test "--misread puts a look-alike in place of one character" with scenarios {
 }
 
 test "without --misread, a look-alike isn't forgiven" with scenarios {
-  with_alike_caps(() => {
+  with_caps(() => {
     expect run_command("repair alike SUMMERO27S") == no(no_reading)
     expect run_command("repair alike SUMMERO27S --printed may") == no(no_printed_code)
     expect run_command("check alike SUMMERO27S {each("", "--printed may")}")
@@ -936,7 +887,7 @@ test "without --misread, a look-alike isn't forgiven" with scenarios {
 
 test "--misread doesn't widen brackets, and with no ? what fits as typed comes first"
     with scenarios {
-  with_alike_caps(() => {
+  with_caps(() => {
     expect run_command("repair alike SU[MN]MERO27S --misread") == yes("SUMMER027S\n")
     expect run_command("repair alike SUMMER{each("[O]", "[OQ]")}27S --misread") == no(no_reading)
     expect run_command("repair alike SUM[3M]ERO27S {each("", "--misread")}") == yes("SUM3ERO27S\n")
@@ -944,7 +895,7 @@ test "--misread doesn't widen brackets, and with no ? what fits as typed comes f
 }
 
 test "with --misread and a ?, what fits as typed is only one of the readings" with scenarios {
-  with_alike_caps(() => {
+  with_caps(() => {
     expect run_command("repair alike SUM?ERO27S") == yes("SUM3ERO27S\n")
     expect run_command("repair alike SUM?ERO27S --misread")
       == no("Not repaired: 3 readings fit.\n  SUM3ERO27S\n  SUMMER027S\n  SUMNERQ27S\n")
@@ -966,7 +917,7 @@ test "--misread doesn't go from one group of look-alikes on to another" with sce
 }
 
 test "only with --printed is a swap not taken for a misread look-alike" with scenarios {
-  with_alike_caps(() => {
+  with_caps(() => {
     expect run_command("repair alike SUMMER207S --misread") == yes("SUMMER2O7S\n")
     expect run_command("repair alike SUMMER207S --misread --printed may") == no(no_printed_code)
   })
@@ -985,7 +936,7 @@ test "--misread doesn't choose between two look-alikes that both fit" with scena
 }
 
 test "with --misread, only printed codes count, as typed or with a look-alike" with scenarios {
-  with_alike_caps(() => {
+  with_caps(() => {
     expect run_command("repair alike SUM?ERO27S --misread --printed may") == yes("SUMMER027S\n")
     expect run_command("repair alike SUMMERO27S --misread --printed {each("june", "empty")}")
       == no(no_printed_code)
@@ -995,7 +946,7 @@ test "with --misread, only printed codes count, as typed or with a look-alike" w
 const too_little = "Not repaired: too little is legible, though 1 printed code fits.\n"
 
 test "a code that's more than half smudged isn't repaired to a printed one" with scenarios {
-  with_alike_caps(() => {
+  with_caps(() => {
     typed = each("SUMM??????", "SUMM[EF]?????", "SUMM[E]?????", "S-U-M-M-??????")
     expect run_command("repair alike {typed} --printed may") == no("{too_little}  SUMMER027S\n")
     expect run_command("repair alike SUM???O??? --misread --printed may")
