@@ -640,6 +640,25 @@ test "check accepts only printed codes, and gives its other reasons first" with 
   })
 }
 
+test "with printed files, check prints what trying every code finds" (
+  sample: Sample,
+  lines: List<PrintedLine>,
+) with scenarios {
+  with_tool(() => {
+    write_file("sample", sample.file())
+    printed = write_printed(sample, lines)
+    var codes = "", checked = yes("")
+    for code in valid_codes(sample.scheme()) {
+      verdict = if printed.has(code) { "valid" } else { "invalid, it was never printed" }
+      codes.add("{sample.spell(code)}\n")
+      checked.stdout.add("{sample.spell(code)}: {verdict}\n")
+      if not printed.has(code) { checked.exit_code = 1 }
+    }
+
+    expect run_command("check sample --printed may --printed june", input: codes) == checked
+  })
+}
+
 test "a line of a printed file is read as check reads one" with scenarios {
   untidy = "\u{feff}summer 027s\r\n \t\r\n\nK7Q2M\u{a0}9XB4G"
   with_caps(() => {

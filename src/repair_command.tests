@@ -1,13 +1,35 @@
 import shlex
-import server/scenarios { run_command, write_file }
+import server/scenarios { CommandResult, run_command, write_file }
 import ./fixtures { PrintedLine, caps, ean, no, refused, with_look_alikes, write_printed, yes }
 import ./main { with_caps, with_tool }
-import ./samples { Digit, Sample, SampleGroup, Stroke, valid_codes }
+import ./samples { Digit, Sample, SampleGroup, Smudged, Stroke, valid_codes }
 
-const too_many = "Not repaired: more readings fit than these. Raise --limit to see them."
+const too_many = "Not repaired: more readings fit than these. Raise --limit to see them.\n"
 const no_reading = "Not repaired: no reading fits, so a character was misread.\n"
 const no_printed_code = "Not repaired: no printed code fits.\n"
 const too_little = "Not repaired: too little is legible, though 1 printed code fits.\n"
+
+// What repair has to print for these readings, which a test has found by trying every code. It uses
+// none of the program's code or wording.
+fn expected_repair(
+  sample: Sample,
+  smudged: Smudged,
+  readings: [List<Int>],
+  limit: Int,
+  is_printed: Bool,
+) -> CommandResult {
+  listed = readings.first_items(limit).map(code => "  {sample.spell(code)}\n").join("")
+  match readings {
+    [] => no(if is_printed { no_printed_code } else { no_reading })
+    [_] if is_printed and smudged.is_over_half() => no("{too_little}{listed}")
+    [only] => yes("{sample.spell(only)}\n")
+    else => if readings.size <= limit {
+      no("Not repaired: {readings.size} readings fit.\n{listed}")
+    } else {
+      no("{too_many}{listed}")
+    }
+  }
+}
 
 test "repair answers only when one reading fits" with scenarios {
   with_tool(() => {
@@ -17,12 +39,10 @@ test "repair answers only when one reading fits" with scenarios {
     expect run_command("repair norway 15?765?0565") == yes("15076500565\n")
     expect run_command("repair ean 7[38]5[16]3537")
       == no("Not repaired: 2 readings fit.\n  73513537\n  78563537\n")
-    expect run_command("repair ean 7[38]5[16]3537 --limit 1")
-      == no("Not repaired: more readings fit than these. Raise --limit to see them.\n  73513537\n")
+    expect run_command("repair ean 7[38]5[16]3537 --limit 1") == no("{too_many}  73513537\n")
 
     // The missing value would have to be 10.
-    expect run_command("repair isbn 080442957?")
-      == no("Not repaired: no reading fits, so a character was misread.\n")
+    expect run_command("repair isbn 080442957?") == no(no_reading)
   })
 }
 
@@ -54,17 +74,7 @@ test "repair prints what trying every code finds" (
 ) with scenarios {
   smudged = sample.smudge(pick, strokes)
   limit = fewer + 1
-  listed = smudged.fitting.first_items(limit).map(code => "  {sample.spell(code)}\n").join("")
-  expected = match smudged.fitting {
-    [] => no("Not repaired: no reading fits, so a character was misread.\n")
-    [only] => yes("{sample.spell(only)}\n")
-    else => if smudged.fitting.size <= limit {
-      no("Not repaired: {smudged.fitting.size} readings fit.\n{listed}")
-    } else {
-      no("Not repaired: more readings fit than these. Raise --limit to see them.\n{listed}")
-    }
-  }
-
+  expected = expected_repair(sample, smudged, smudged.fitting, limit, is_printed: false)
   with_tool(() => {
     write_file("sample", sample.file())
     expect run_command("repair sample {shlex.quote(smudged.typed)} --limit {limit}") == expected
@@ -76,14 +86,12 @@ test "repair counts only printed codes as readings" with scenarios {
   first_three = "  4HT5N2P8DJ\n  K7Q2M9XB4G\n  SUMMER027S\n"
   with_caps(() => {
     expect run_command("{repair} K?Q?M???4G --limit 1") == yes("K7Q2M9XB4G\n")
-    expect run_command("{repair} {each("SUM?ER028S", "0000000000")}")
-      == no("Not repaired: no printed code fits.\n")
-    expect run_command("{repair} ?????????? --limit 3") == no("{too_many}\n{first_three}")
+    expect run_command("{repair} {each("SUM?ER028S", "0000000000")}") == no(no_printed_code)
+    expect run_command("{repair} ?????????? --limit 3") == no("{too_many}{first_three}")
     expect run_command("{repair} ?????????? --limit 4")
       == no("Not repaired: 4 readings fit.\n{first_three}  Z9Z8Y7X6W1\n")
 
-    expect run_command("repair caps SUMMER027S --printed empty")
-      == no("Not repaired: no printed code fits.\n")
+    expect run_command("repair caps SUMMER027S --printed empty") == no(no_printed_code)
     expect run_command("{repair} SUMMER027S --printed caps")
       == refused("caps: line 1: '\{' isn't in the alphabet")
   })
@@ -103,44 +111,22 @@ test "a code that's more than half smudged isn't repaired to a printed one" with
   })
 }
 
-test "with printed files, repair and check print what trying every code finds" (
+test "with printed files, repair prints what trying every code finds" (
   sample: Sample,
   lines: List<PrintedLine>,
   pick: u16,
   strokes: [Stroke; 5],
   fewer: Digit,
 ) with scenarios {
-  valid = valid_codes(sample.scheme())
   smudged = sample.smudge(pick, strokes)
   limit = fewer + 1
   with_tool(() => {
     write_file("sample", sample.file())
     printed = write_printed(sample, lines)
-    options = "sample --printed may --printed june"
-
+    command = "repair sample --printed may --printed june {shlex.quote(smudged.typed)}"
     fitting = smudged.fitting.filter(code => printed.has(code))
-    listed = fitting.first_items(limit).map(code => "  {sample.spell(code)}\n").join("")
-    expect run_command("repair {options} {shlex.quote(smudged.typed)} --limit {limit}")
-      == match fitting {
-        [] => no("Not repaired: no printed code fits.\n")
-        [_] if smudged.is_over_half() => no("{too_little}{listed}")
-        [only] => yes("{sample.spell(only)}\n")
-        else => if fitting.size <= limit {
-          no("Not repaired: {fitting.size} readings fit.\n{listed}")
-        } else {
-          no("{too_many}\n{listed}")
-        }
-      }
-
-    var codes = "", checked = yes("")
-    for code in valid {
-      verdict = if printed.has(code) { "valid" } else { "invalid, it was never printed" }
-      codes.add("{sample.spell(code)}\n")
-      checked.stdout.add("{sample.spell(code)}: {verdict}\n")
-      if not printed.has(code) { checked.exit_code = 1 }
-    }
-
-    expect run_command("check {options}", input: codes) == checked
+    expect run_command("{command} --limit {limit}")
+      == expected_repair(sample, smudged, fitting, limit, is_printed: true)
   })
 }
 
@@ -182,7 +168,7 @@ test "with --misread and a ?, what fits as typed is only one of the readings" wi
     expect run_command("repair alike SUM?ERO27S --misread")
       == no("Not repaired: 3 readings fit.\n  SUM3ERO27S\n  SUMMER027S\n  SUMNERQ27S\n")
     expect run_command("repair alike SUM?ERO27S --misread --limit 2")
-      == no("{too_many}\n  SUM3ERO27S\n  SUMMER027S\n")
+      == no("{too_many}  SUM3ERO27S\n  SUMMER027S\n")
     expect run_command("repair alike SUMMER?27S --misread") == yes("SUMMER027S\n")
 
     // Among printed codes, what was typed still comes first.
@@ -200,13 +186,12 @@ test "--misread doesn't go from one group of look-alikes on to another" with sce
 
 test "--misread doesn't choose between two look-alikes that both fit" with scenarios {
   with_tool(() => {
-    write_file("alike", with_look_alikes(ean, ["38"]))
+    write_file("blurry", with_look_alikes(ean, ["38"]))
     write_file("one", "73513537\n")
-    expect run_command("repair alike 78513537 --misread")
+    expect run_command("repair blurry 78513537 --misread")
       == no("Not repaired: 3 readings fit.\n  73513537\n  78513587\n  78518537\n")
-    expect run_command("repair alike 78513537 --misread --limit 1")
-      == no("{too_many}\n  73513537\n")
-    expect run_command("repair alike 78513537 --misread --printed one") == yes("73513537\n")
+    expect run_command("repair blurry 78513537 --misread --limit 1") == no("{too_many}  73513537\n")
+    expect run_command("repair blurry 78513537 --misread --printed one") == yes("73513537\n")
   })
 }
 
@@ -262,17 +247,8 @@ test "with --misread, repair prints what trying every code finds" (
       })
     }
 
-    listed = fitting.first_items(limit).map(code => "  {sample.spell(code)}\n").join("")
-    expect run_command(command) == match fitting {
-      [] => no(if lines is none { no_reading } else { no_printed_code })
-      [_] if lines is not none and smudged.is_over_half() => no("{too_little}{listed}")
-      [only] => yes("{sample.spell(only)}\n")
-      else => if fitting.size <= limit {
-        no("Not repaired: {fitting.size} readings fit.\n{listed}")
-      } else {
-        no("{too_many}\n{listed}")
-      }
-    }
+    expect run_command(command)
+      == expected_repair(sample, smudged, fitting, limit, is_printed: lines is not none)
   })
 }
 
