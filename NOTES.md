@@ -1,72 +1,94 @@
 # Notes
 
-## Open questions
-None.
-
 ## Rules that must always hold
 1. A kind of mistake is called caught only if no instance of it can pass.
 2. Every weakness comes with two valid codes that show it.
-3. A smudged code is repaired only when exactly one reading fits. With `--printed`, only printed codes
-   are readings, and it's repaired exactly when one of them alone fits and at most half of its
-   characters are `?` or brackets. That holds with `--misread` too.
-4. Every reading that's listed is valid and agrees with what's legible, and none is left out
-   without saying so. With `--misread`, one character may not be as legible as it seemed (rule 11).
-5. A completed code is valid, and begins with the body that I gave.
-6. A scheme that's been saved is never overwritten, since printed codes depend on it.
+3. A reading is a valid code that agrees with what's legible. With `--printed`, it's also one that was
+   printed. Only `repair --misread` forgives a look-alike, and in one character at most. With `--printed`
+   or with no `?`, it forgives none if anything fits as typed. Otherwise the codes that fit as typed and
+   those that fit with one look-alike are all readings.
+4. A code is repaired exactly when it has one reading and, with `--printed`, at most half of its
+   characters are `?` or brackets. Otherwise only readings are listed, and none is left out without
+   saying so.
+5. With `--printed`, `check` calls a code valid only if it was printed.
+6. A completed code is valid, and begins with the body that I gave.
 7. If `design` says "Every body can be completed.", then `complete` gives every body a code.
-8. A run that's saved has exactly the number of codes that I asked for, all valid, none twice, and
+8. `design` never exits with 0 for a scheme that lets one wrong character through.
+9. A run that's saved has exactly the number of codes that I asked for, all valid, none twice, and
    none that I said was printed.
-9. A saved run is never overwritten.
-10. With `--printed`, a code is called valid, or given as a reading, only if it was printed.
-11. A code that `--misread` gives me is valid, and agrees with what I typed, except that one character
-    at most has been changed to a look-alike. With `--printed`, or with no `?`, none is changed if anything
-    fits what I typed. Otherwise it's never repaired if a second valid code fits, as typed or with one
-    look-alike.
-12. Without `--misread`, no command forgives a look-alike, and `check` never does.
-13. `design` never exits with 0 for a scheme that lets one wrong character through.
+10. A saved scheme or run is never overwritten, since printed codes depend on it.
 
 ## Other rules that a user would notice
+
+### Alphabets, codes and options
 - An alphabet has at least two visible characters, none twice, and no space, `-`, `,`, `?`, `[` or `]`.
   Nor can it have U+FFFD, which is what input that isn't UTF-8 is read as.
 - Spaces and hyphens in a code are ignored, and so are blank lines of input. Case is ignored unless
   the alphabet has both capitals and small letters. A letter that's the other case of two of its
   characters, as Σ is of σ and ς, is refused and not guessed.
+- A character that isn't in the alphabet is refused, whether it's typed or given as a look-alike.
 - Inside `[…]` and in a group of look-alikes, a hyphen is refused, since it might be meant as a range.
-- Look-alikes have to be in the alphabet. Any other character is always refused when it's typed.
 - `--mistakes`, `--look-alikes` and `--printed` can be given more than once, and they add up. Any
-  other option that takes a value is refused if it's repeated. A second `--misread` changes nothing.
+  other option that takes a value is refused if it's repeated, but a flag isn't.
+- Lists of weaknesses and of readings stop at 20 unless `--limit` says otherwise.
+- `check` exits with 2 if it's given no code at all, and so does `-h` or `--help` after a scheme, since
+  a script could take 0 for a valid code. A command also exits with 2 if its output couldn't be written,
+  but a pipe that's closed early ends it with 141.
+
+### design and audit
 - Giving look-alikes adds `look-alike` as the last kind. Asking for that kind without any is refused.
 - A scheme's file keeps its `mistakes` and `look_alikes`, which `audit` uses unless it's given others.
   An unknown field is refused.
+- A design that misses a kind is still saved, and exits with 1, as its audit does. The kinds that are
+  listed first win, and one that's missed anyway doesn't crowd out those after it.
+- If `single` wasn't listed and is missed, `design` shows that verdict last. The file keeps only the
+  kinds that were listed, so `audit` shows it only if it's asked to.
 - Left to itself, `design` tries moduli from the alphabet's size to just under twice that. It breaks
   ties in favor of kinds that weren't listed, and the same request always gives the same scheme.
-- With a `--modulus` of twice the alphabet's size or more, `design` uses large, scattered weights
-  unless small ones complete about as many bodies: size / modulus of them, for each check.
-- A design that misses a kind is still saved, and exits with 1.
-- Some bodies may have no code, and `design` doesn't refuse a scheme for having few codes.
-- Without `--printed`, a valid code is any that passes the checks. With a modulus below the alphabet's
-  size, several share a body, and `complete` gives the first in the alphabet's order. `draw` gives only
-  that one, and it's still left if another with the same body was printed.
-- `repair` of a valid code with no smudges prints that code, unless `--printed` is given and doesn't
-  have it. Without `--misread`, it never changes a legible character.
-- `--misread` takes two characters for look-alikes only if one group has both, so with `0O` and `OQ`,
-  0 doesn't stand for Q. Brackets aren't widened even if they hold a single choice, as `[O]` does.
-- `--misread` with a scheme that has no look-alikes is refused before any `--printed` file is read.
+- With a `--modulus` of at most the alphabet's size, every body can be completed. With twice that size
+  or more, `design` uses large, scattered weights unless small ones complete about as many bodies:
+  size / modulus of them, for each check. It doesn't refuse a scheme for having few codes.
+- A weakness stands for every mistake that moves the values at its positions by its shift, or by the
+  reverse.
+
+### complete and draw
+- `complete` names each body that it skips on standard error, goes on, and exits with 1. With no bodies
+  it prints nothing, and exits with 0.
+- With a modulus below the alphabet's size, several valid codes share a body, and `complete` gives the
+  first in the alphabet's order. `draw` gives only that one, and it's still left if another with the
+  same body was printed.
+- A run has 1 to 10,000,000 codes, one on each line, in random order. There's no seed. Its file gets the
+  same permissions as any new file, though it holds real prize codes.
+- `draw` can take the very last code. If too few are left, it saves nothing, and says how many there are.
+  It refuses a RUN that exists before it looks at that.
 - `draw` gives up once it has tried 100,000 random bodies more than 200 for each one that could be
-  completed. So it never gives up on a scheme with 400,000 bodies or fewer.
-- `draw` refuses a RUN that exists before it looks at how many codes are left. It prints its numbers
-  without commas. If `Drew …` can't be printed, it exits with 2, but the run has been saved.
+  completed. So it may give up if under 1% can be, but never on a scheme with 400,000 bodies or fewer.
+- `draw` prints its numbers without commas. If `Drew …` can't be printed, the run has still been saved.
 - `draw` knows only the runs that `--printed` names, so two that are drawn at once may share a code.
-- A run gets the same permissions as any new file, though it holds real prize codes.
-- An empty `--printed` file means that nothing was printed, so with that alone no code is valid.
-- Of the files that stand as codes, `check --printed` names only the first, before it reads any printed
-  file. A link to a file counts as one, and so does a pipe. A folder doesn't, nor a name that can't be
-  looked up.
-- `check` exits with 2 if it's given no code at all, and so does `-h` or `--help` after a scheme, since
-  a script could take 0 for a valid code. `complete` with no bodies prints nothing, and exits with 0.
-- Lists of weaknesses and of readings stop at 20 unless `--limit` says otherwise.
+
+### Printed files
+- Each line is read as `check` reads a code. A file that can't be read, or has a line that isn't a valid
+  code of the scheme, is refused before anything is answered or saved.
+- An empty file means that nothing was printed, so with that alone no code is valid.
+- Each file needs its own `--printed`. So if an argument stands as a code, doesn't pass the scheme's
+  checks and names a file, `check --printed` refuses to answer. It names the first such file, before it
+  reads any printed one. A link to a file counts, and so does a pipe, but not a folder or a name that
+  can't be looked up. What follows `--`, and lines of standard input, are never taken for files.
+
+### repair
+- Readings are listed in the alphabet's order. A printed code that alone fits is listed too, if too
+  little of it is legible.
+- A character in brackets is never legible, even with a single choice, as in `[O]`. So it counts as
+  smudged, and `--misread` doesn't widen it.
+- `--misread` tries check characters too. It takes two characters for look-alikes only if one group has
+  both, so with `0O` and `OQ`, 0 doesn't stand for Q.
+- `--misread` with a scheme that has no look-alikes is refused before any `--printed` file is read.
+
+### Limits of size, time and memory
 - A code has at most 1,000 characters, and a modulus or a weight is at most a billion in size, which
   keeps the search on the stack and sums within 64 bits.
+- With an ordinary scheme, drawing, completing or checking a million codes takes a few seconds at most,
+  and so does a repair against a million printed ones.
 - Time and memory grow with the product of the moduli. Ordinary schemes take under a second, and
   designing 1,000 characters against every kind takes about 45 s. Examining `double` can take many
   minutes or more with thousands of characters in the alphabet, or where a modulus in the thousands
