@@ -1,5 +1,5 @@
 // What a damaged code means, as a customer typed it. The claims of `repair` are in these terms.
-// None of this runs, and it shares nothing with the parser or the search that it judges.
+// None of this runs, and it has to stay independent of the parser and the search that it judges.
 import ./alphabet { Alphabet, is_separator }
 import ./mistakes { LookAlikes }
 import ./printed { CodeSet, may_be_printed }
